@@ -1,0 +1,79 @@
+// Returns a network with these links, given as (from, to, capacity).
+fn network_of(node_count: Size, links: [(Size, Size, Amount)]) -> Network {
+  var network = Network.new()
+  while network.node_count() < node_count { _ = network.add_node() }
+  for (from, to, capacity) in links { _ = network.add_link(from, to, capacity) }
+  network
+}
+
+fn Network.flows(self) -> List<Int> { @links.map(link => Int(link.flow)) }
+
+// Node 1 can go through 3 or 4, and node 2 only through 3.
+fn crossroads() -> Network {
+  network_of(5, [(1, 3, 99), (1, 4, 99), (2, 3, 99), (3, sink, 10), (4, sink, 10)])
+}
+
+test "earlier bytes are moved only as far as they have to be" {
+  var network = crossroads()
+  expect network.place(1, 8) is none
+  expect network.flows() == [8, 0, 0, 8, 0]
+  expect network.place(2, 5) is none
+  expect network.flows() == [5, 3, 5, 10, 3]
+}
+
+test "bytes that don't all fit change nothing" {
+  var network = crossroads()
+  expect network.place(1, 8) is none
+  expect network.place(2, 11) == Blockage { short_by: 1, links: [3] }
+  expect network.flows() == [8, 0, 0, 8, 0]
+}
+
+const model_nodes = 6
+
+type Node = Int where 0 <= it < model_nodes
+type Source = Int where 1 <= it < model_nodes
+type Few = Int where 0 <= it <= 9
+
+// The most by which any set of nodes has more to send than its links can carry away.
+fn worst_excess(links: [Link], supplies: [Int]) -> Int {
+  var worst = 0
+  for set in 0..(1 << model_nodes) by 2 {
+    var excess = 0
+    for node, supply in supplies { excess += supply * ((set >> node) & 1) }
+    for link in links {
+      if (set >> link.from) & 1 > (set >> link.to) & 1 { excess -= link.capacity }
+    }
+
+    worst = max(worst, excess)
+  }
+
+  worst
+}
+
+fn Network.net_outflow(self, node: Int) -> Int {
+  @links.sum(link => link.flow * (Int(link.from == node) - Int(link.to == node)))
+}
+
+test "bytes are placed exactly when no set of nodes is overloaded" (
+  links: [(Source, Node, Few); 12],
+  demands: List<(Source, Few)>,
+) {
+  var network = network_of(model_nodes, []), supplies = [0; model_nodes]
+  for (from, to, capacity) in links {
+    if from != to { _ = network.add_link(from, to, capacity) }
+  }
+
+  for (source, amount) in demands {
+    before = network.flows()
+    supplies[source] += amount
+    excess = worst_excess(network.links, supplies)
+    blockage = network.place(source, amount)
+    expect blockage?.short_by == if excess > 0 { excess } else { none }
+    if excess > 0 {
+      supplies[source] -= amount
+      expect network.flows() == before
+    }
+
+    for node in 1..model_nodes { expect network.net_outflow(node) == supplies[node] }
+  }
+}
