@@ -50,6 +50,45 @@ pub fn Network.add_link(edit self, from: Size, to: Size, capacity: Amount) -> Si
   id
 }
 
+pub fn Network.set_capacity(edit self, id: Size, capacity: Amount) {
+  require id < @links.size, @links[id].flow <= capacity
+
+  @links[id].capacity = capacity
+}
+
+// Adds as many bytes as fit, up to `amount`, to each link of a route, and returns how many.
+pub fn Network.fill(edit self, route: [Size], amount: Amount) -> Amount {
+  var sent = amount
+  for id in route { sent = min(sent, @links[id].room(is_forward: true)) }
+  for id in route { @links[id].flow += sent }
+  sent
+}
+
+// Sends as many of `amount` bytes as it can from `source` to the sink, and returns how many are
+// left. `stuck` gathers the nodes that turn out to have no route, so that later calls can skip
+// them. It stays true until a capacity is raised or a link is added.
+pub fn Network.place_most(
+  edit self,
+  source: Size,
+  amount: Amount,
+  edit stuck: Set<Size>,
+) -> Amount {
+  require sink < source < @node_count()
+
+  var earlier_flows = Map<Size, Amount>(), left = amount
+  while left > 0 {
+    @search.run(@links, @junctions, source, left, stuck)
+    if @search.exits.is_empty() {
+      for step in @search.steps { stuck.add(step.node) }
+      break
+    }
+
+    left -= @search.send(edit @links, left, edit earlier_flows)
+  }
+
+  left
+}
+
 // Sends `amount` more bytes from `source` to the sink. If they can't all get there, it changes
 // nothing and says why.
 pub fn Network.place(edit self, source: Size, amount: Amount) -> Blockage? {
@@ -57,7 +96,7 @@ pub fn Network.place(edit self, source: Size, amount: Amount) -> Blockage? {
 
   var earlier_flows = Map<Size, Amount>(), left = amount
   while left > 0 {
-    @search.run(@links, @junctions, source, left)
+    @search.run(@links, @junctions, source, left, avoided: Set())
     if @search.exits.is_empty() {
       blockage = Blockage { short_by: left, links: @search.boundary(@junctions, @links) }
       for id, flow in earlier_flows { @links[id].flow = flow }

@@ -28,6 +28,15 @@ test "bytes that don't all fit change nothing" {
   expect network.flows() == [8, 0, 0, 8, 0]
 }
 
+test "a route is filled as far as its narrowest link allows" {
+  var network = crossroads()
+  expect network.fill([1, 4], 4) == 4
+  expect network.fill([1, 4], 50) == 6
+  network.set_capacity(4, 11)
+  expect network.fill([1, 4], 50) == 1
+  expect network.flows() == [0, 11, 0, 0, 11]
+}
+
 const model_nodes = 6
 
 type Node = Int where 0 <= it < model_nodes
@@ -54,15 +63,20 @@ fn Network.net_outflow(self, node: Int) -> Int {
   @links.sum(link => link.flow * (Int(link.from == node) - Int(link.to == node)))
 }
 
-test "bytes are placed exactly when no set of nodes is overloaded" (
-  links: [(Source, Node, Few); 12],
-  demands: List<(Source, Few)>,
-) {
-  var network = network_of(model_nodes, []), supplies = [0; model_nodes]
+fn small_network(links: [(Source, Node, Few)]) -> Network {
+  var network = network_of(model_nodes, [])
   for (from, to, capacity) in links {
     if from != to { _ = network.add_link(from, to, capacity) }
   }
 
+  network
+}
+
+test "bytes are placed exactly when no set of nodes is overloaded" (
+  links: [(Source, Node, Few); 12],
+  demands: List<(Source, Few)>,
+) {
+  var network = small_network(links), supplies = [0; model_nodes]
   for (source, amount) in demands {
     before = network.flows()
     supplies[source] += amount
@@ -75,5 +89,18 @@ test "bytes are placed exactly when no set of nodes is overloaded" (
     }
 
     for node in 1..model_nodes { expect network.net_outflow(node) == supplies[node] }
+  }
+}
+
+test "placing what fits leaves out as few bytes as possible" (
+  links: [(Source, Node, Few); 12],
+  demands: List<(Source, Few)>,
+) {
+  var network = small_network(links), supplies = [0; model_nodes], stuck = Set<Size>(), left = 0
+  for (source, amount) in demands {
+    supplies[source] += amount
+    left += network.place_most(source, amount, edit stuck)
+    expect left == worst_excess(network.links, supplies)
+    expect network.net_outflow(sink) == left - supplies.sum()
   }
 }

@@ -34,7 +34,15 @@ fn Search.has_reached(self, node: Size) -> Bool {
 
 // Looks for routes until they might carry `wanted` bytes, or there are no more. Routes with the
 // fewest backward steps come first, so that bytes are only moved when they have to be.
-fn Search.run(edit self, links: [Link], junctions: [Junction], source: Size, wanted: Amount) {
+// It doesn't go on from a node in `avoided`.
+fn Search.run(
+  edit self,
+  links: [Link],
+  junctions: [Junction],
+  source: Size,
+  wanted: Amount,
+  avoided: Set<Size>,
+) {
   @positions.grow_to(junctions.size, 0)
   @steps.clear()
   @exits.clear()
@@ -43,15 +51,19 @@ fn Search.run(edit self, links: [Link], junctions: [Junction], source: Size, wan
 
   var forward_done: Size = 0, backward_done: Size = 0
   while @wanted > 0 and backward_done < @steps.size {
-    if forward_done < @steps.size {
-      @follow(links, junctions[@steps[forward_done].node].outgoing, forward_done, is_forward: true)
-      forward_done += 1
-    } else {
-      ids = junctions[@steps[backward_done].node].incoming
-      @follow(links, ids, backward_done, is_forward: false)
-      backward_done += 1
+    is_forward = forward_done < @steps.size
+    at = if is_forward { forward_done } else { backward_done }
+    node = @steps[at].node
+    if not avoided.has(node) {
+      @follow(links, junctions[node].links(is_forward), at, is_forward)
     }
+
+    if is_forward { forward_done += 1 } else { backward_done += 1 }
   }
+}
+
+fn Junction.links(self, is_forward: Bool) -> [Size] {
+  if is_forward { @outgoing } else { @incoming }
 }
 
 // Goes on from the step at `parent`, along each of these links that can be used.
