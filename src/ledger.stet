@@ -1,0 +1,166 @@
+// Keeps the charges as a flow in a network, whose links are the limits:
+//
+//   folder --member's limit--> sponsor --sponsor limit--> account --allowance--> sink
+//
+// Shared bytes enter at their folder, and private ones at their account. A member's charge is the
+// flow on the link from the folder, so every flow is a permitted way to charge, and vice versa.
+import ./network { Network, sink }
+import ./storage { Account, Amount, Folder, Problem, Storage, Usage }
+
+// No flow exceeds the size of all the files, which fits in an Int.
+const unlimited = Int.max_value()
+
+// Where an account is in the network.
+data Payer { node: Size, sponsor_node: Size, sponsor_link: Size, allowance_link: Size }
+
+// Where a folder is in the network. A member who sponsors nothing has no link.
+data Share { node: Size, member_links: Map<Text, Size?> }
+
+pub type Ledger {
+  storage: Storage,
+  network: Network,
+
+  // These are in the same order as the storage's lists.
+  payers: List<Payer> = [],
+  shares: List<Share> = [],
+
+  account_positions: Map<Text, Size> = Map(),
+  folder_positions: Map<Text, Size> = Map(),
+}
+
+// Charges all that's stored.
+pub fn Ledger.new(storage: Storage) -> Ledger {
+  if storage.total_size() is none { fail Problem.too_much_stored }
+
+  var ledger = Ledger { storage, network: Network.new() }
+  for account in storage.accounts { ledger.add_account(account) }
+  for folder in storage.folders { ledger.add_folder(folder) }
+  ledger.charge_stored_files()
+  ledger
+}
+
+fn Ledger.add_account(edit self, account: Account) {
+  if @account_positions.has(account.name) { fail Problem.duplicate_account(account.name) }
+
+  node = @network.add_node()
+  sponsor_node = @network.add_node()
+  sponsor_link = @network.add_link(sponsor_node, node, account.sponsor_limit else unlimited)
+  allowance_link = @network.add_link(node, sink, account.allowance)
+  @account_positions[account.name] = @payers.size
+  @payers.push(Payer { node, sponsor_node, sponsor_link, allowance_link })
+}
+
+fn Ledger.add_folder(edit self, folder: Folder) {
+  if @folder_positions.has(folder.name) { fail Problem.duplicate_folder(folder.name) }
+
+  var share = Share { node: @network.add_node(), member_links: Map() }
+  for member in folder.members {
+    name = member.account
+    at = @account_positions.get(name) else fail Problem.unknown_member(folder.name, name)
+    if share.member_links.has(name) { fail Problem.duplicate_member(folder.name, name) }
+    share.member_links[name] = if member.limit > 0 {
+      @network.add_link(share.node, @payers[at].sponsor_node, member.limit)
+    } else {
+      none
+    }
+  }
+
+  @folder_positions[folder.name] = @shares.size
+  @shares.push(share)
+}
+
+// The bytes that have no room yet, for each account and each folder.
+data Backlog { accounts: List<Amount>, folders: List<Amount> }
+
+fn Ledger.charge_stored_files(edit self) {
+  var backlog = Backlog {
+    accounts: @storage.accounts.map(account => account.private),
+    folders: @storage.folders.map(folder => folder.size),
+  }
+
+  // Private files come first, and then the charges that stood before. Nothing is shifted yet.
+  @pay_directly(edit backlog)
+  @restore_charges(edit backlog)
+  @pay_directly(edit backlog)
+
+  @place_backlog(edit backlog)
+
+  // Stored files are never dropped, so what's left goes over somebody's allowance. After that,
+  // nobody may go further over.
+  for payer in @payers { @network.set_capacity(payer.allowance_link, unlimited) }
+  @place_backlog(edit backlog)
+  for at, payer in @payers {
+    used = @flow(payer.allowance_link)
+    @network.set_capacity(payer.allowance_link, max(@storage.accounts[at].allowance, used))
+  }
+
+  for at, bytes in backlog.folders {
+    if bytes > 0 { fail Problem.unsponsored(@storage.folders[at].name, bytes) }
+  }
+}
+
+fn Ledger.pay_directly(edit self, edit backlog: Backlog) {
+  for at, payer in @payers {
+    edit unpaid = backlog.accounts[at]
+    unpaid -= @network.fill([payer.allowance_link], unpaid)
+  }
+}
+
+// Passes each earlier charge to its account, as far as the folder's size and the limits allow.
+fn Ledger.restore_charges(edit self, edit backlog: Backlog) {
+  for folder_at, folder in @storage.folders {
+    for member in folder.members {
+      link = @shares[folder_at].link_of(member.account) else continue
+      at = @account_positions.get(member.account) else panic("add_folder checks the members")
+      wanted = min(member.charged, backlog.folders[folder_at])
+      kept = @network.fill([link, @payers[at].sponsor_link], wanted)
+      backlog.folders[folder_at] -= kept
+      backlog.accounts[at] += kept
+    }
+  }
+}
+
+fn Ledger.place_backlog(edit self, edit backlog: Backlog) {
+  var stuck = Set<Size>()
+  for at, payer in @payers {
+    backlog.accounts[at] = @network.place_most(payer.node, backlog.accounts[at], edit stuck)
+  }
+
+  for at, share in @shares {
+    backlog.folders[at] = @network.place_most(share.node, backlog.folders[at], edit stuck)
+  }
+}
+
+fn Share.link_of(self, member: Str) -> Size? { try @member_links.get(member) }
+
+// A link that isn't there carries nothing.
+fn Ledger.flow(self, link: Size?) -> Amount {
+  if link is some(id) { @network.links[id].flow } else { 0 }
+}
+
+// The storage as it is now, with each member's charge.
+pub fn Ledger.charged_storage(self) -> Storage {
+  var storage = @storage
+  for at, share in @shares {
+    for edit member in storage.folders[at].members {
+      member.charged = @flow(share.link_of(member.account))
+    }
+  }
+
+  storage
+}
+
+pub fn Ledger.usage(self) -> List<Usage> {
+  List.filled_by(@payers.size, at => {
+    account = @storage.accounts[at]
+    payer = @payers[at]
+    used = @flow(payer.allowance_link)
+    from_allowance = min(used, account.allowance)
+    Usage {
+      account: account.name,
+      sponsored: @flow(payer.sponsor_link),
+      from_allowance,
+      overdraft: used - from_allowance,
+    }
+  })
+}

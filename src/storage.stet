@@ -1,0 +1,71 @@
+// What's stored, and who has agreed to pay for it. Every amount is in bytes.
+import ./network
+
+pub type Amount = network.Amount
+
+pub data Storage { accounts: List<Account>, folders: List<Folder> = [] }
+
+pub data Account {
+  name: Text,
+  allowance: Amount,
+
+  // The size of its private files, which nobody else pays for.
+  private: Amount = 0,
+
+  // The most that it will sponsor in all folders together.
+  sponsor_limit: Amount? = none,
+}
+
+// Where there's a choice, the members that are listed first are charged first.
+pub data Folder { name: Text, size: Amount = 0, members: List<Member> }
+
+pub data Member {
+  account: Text,
+
+  // The most of this folder that the member will sponsor. Any member may upload.
+  limit: Amount = 0,
+
+  // What the member pays for. It's kept from one settlement to the next where it can be.
+  charged: Amount = 0,
+}
+
+// What pays for an account's private files and its charges.
+pub data Usage {
+  account: Text,
+  sponsored: Amount,
+  from_allowance: Amount,
+
+  // Bytes that were already stored, and that no shifting can find room for.
+  overdraft: Amount,
+}
+
+// Why a request has no answer.
+pub type Problem =
+  | duplicate_account(Text)
+  | duplicate_folder(Text)
+  | duplicate_member(folder: Text, account: Text)
+  | unknown_member(folder: Text, account: Text)
+  | unsponsored(folder: Text, bytes: Amount)
+  | too_much_stored
+
+Problem is Shown {
+  fn text(self) -> Text {
+    match self {
+      :duplicate_account(name) => "there are two accounts named {name}"
+      :duplicate_folder(name) => "there are two folders named {name}"
+      :duplicate_member(folder, account) => "folder {folder} lists {account} twice"
+      :unknown_member(folder, account) => "folder {folder} lists {account}, who has no account"
+      :unsponsored(folder, bytes) =>
+        "nobody has agreed to sponsor {bytes.with_noun("byte", "bytes")} of folder {folder}"
+      :too_much_stored => "the stored files add up to more than {Int.max_value()} bytes"
+    }
+  }
+}
+
+// The size of all the files, or none if it's too large for an Int.
+pub fn Storage.total_size(self) -> Amount? {
+  var total: Amount = 0
+  for account in @accounts { total = try total.checked_add(account.private) }
+  for folder in @folders { total = try total.checked_add(folder.size) }
+  total
+}
