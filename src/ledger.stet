@@ -6,6 +6,7 @@
 // flow on the link from the folder, so every flow is a permitted way to charge, and vice versa.
 import ./network { Network, sink }
 import ./storage { Account, Amount, Folder, Problem, Storage, Usage }
+import ./uploads { Group, Limit, Shortage, Upload, Verdict }
 
 // No flow exceeds the size of all the files, which fits in an Int.
 const unlimited = Int.max_value()
@@ -16,9 +17,16 @@ data Payer { node: Size, sponsor_node: Size, sponsor_link: Size, allowance_link:
 // Where a folder is in the network. A member who sponsors nothing has no link.
 data Share { node: Size, member_links: Map<Text, Size?> }
 
+// What a link's capacity stands for.
+type Barrier = allowance(account: Text) | limit(Limit)
+
 pub type Ledger {
+  // Its sizes are kept up to date, but its charges aren't.
   storage: Storage,
+  total_size: Amount,
+
   network: Network,
+  barriers: List<Barrier> = [],  // One for each link.
 
   // These are in the same order as the storage's lists.
   payers: List<Payer> = [],
@@ -26,13 +34,16 @@ pub type Ledger {
 
   account_positions: Map<Text, Size> = Map(),
   folder_positions: Map<Text, Size> = Map(),
+
+  // The groups behind the refusals so far, and each one's position by its links.
+  pub readonly groups: List<Group> = [],
+  group_positions: Map<List<Size>, Size> = Map(),
 }
 
 // Charges all that's stored.
 pub fn Ledger.new(storage: Storage) -> Ledger {
-  if storage.total_size() is none { fail Problem.too_much_stored }
-
-  var ledger = Ledger { storage, network: Network.new() }
+  total_size = storage.total_size() else fail Problem.too_much_stored
+  var ledger = Ledger { storage, total_size, network: Network.new() }
   for account in storage.accounts { ledger.add_account(account) }
   for folder in storage.folders { ledger.add_folder(folder) }
   ledger.charge_stored_files()
@@ -40,13 +51,14 @@ pub fn Ledger.new(storage: Storage) -> Ledger {
 }
 
 fn Ledger.add_account(edit self, account: Account) {
-  if @account_positions.has(account.name) { fail Problem.duplicate_account(account.name) }
+  name = account.name
+  if @account_positions.has(name) { fail Problem.duplicate_account(name) }
 
   node = @network.add_node()
   sponsor_node = @network.add_node()
-  sponsor_link = @network.add_link(sponsor_node, node, account.sponsor_limit else unlimited)
-  allowance_link = @network.add_link(node, sink, account.allowance)
-  @account_positions[account.name] = @payers.size
+  sponsor_link = @add_link(sponsor_node, node, account.sponsor_limit, :limit(:sponsor_limit(name)))
+  allowance_link = @add_link(node, sink, account.allowance, :allowance(name))
+  @account_positions[name] = @payers.size
   @payers.push(Payer { node, sponsor_node, sponsor_link, allowance_link })
 }
 
@@ -59,7 +71,8 @@ fn Ledger.add_folder(edit self, folder: Folder) {
     at = @account_positions.get(name) else fail Problem.unknown_member(folder.name, name)
     if share.member_links.has(name) { fail Problem.duplicate_member(folder.name, name) }
     share.member_links[name] = if member.limit > 0 {
-      @network.add_link(share.node, @payers[at].sponsor_node, member.limit)
+      barrier = Barrier.limit(:member_limit(folder.name, name))
+      @add_link(share.node, @payers[at].sponsor_node, member.limit, barrier)
     } else {
       none
     }
@@ -67,6 +80,11 @@ fn Ledger.add_folder(edit self, folder: Folder) {
 
   @folder_positions[folder.name] = @shares.size
   @shares.push(share)
+}
+
+fn Ledger.add_link(edit self, from: Size, to: Size, limit: Amount?, take barrier: Barrier) -> Size {
+  @barriers.push(barrier)
+  @network.add_link(from, to, limit else unlimited)
 }
 
 // The bytes that have no room yet, for each account and each folder.
@@ -129,6 +147,49 @@ fn Ledger.place_backlog(edit self, edit backlog: Backlog) {
   for at, share in @shares {
     backlog.folders[at] = @network.place_most(share.node, backlog.folders[at], edit stuck)
   }
+}
+
+// Stores and charges the whole upload, or none of it.
+pub fn Ledger.admit(edit self, upload: Upload) -> Verdict {
+  account_at = @account_positions.get(upload.account) else return :unknown_account
+  if upload.folder is some(name) {
+    at = @folder_positions.get(name) else return :unknown_folder
+    if not @shares[at].member_links.has(upload.account) { return :not_a_member }
+    verdict = @charge(@shares[at].node, upload.size)
+    if verdict is :accepted { @storage.folders[at].size += upload.size }
+    verdict
+  } else {
+    verdict = @charge(@payers[account_at].node, upload.size)
+    if verdict is :accepted { @storage.accounts[account_at].private += upload.size }
+    verdict
+  }
+}
+
+fn Ledger.charge(edit self, node: Size, size: Amount) -> Verdict {
+  total_size = @total_size.checked_add(size) else return :too_large
+  if @network.place(node, size) is some(blockage) {
+    return :no_space(Shortage { short_by: blockage.short_by, group: @group_of(blockage.links) })
+  }
+
+  @total_size = total_size
+  :accepted
+}
+
+// Returns the position of the group that these full links stand for, and adds it if it's new.
+fn Ledger.group_of(edit self, links: List<Size>) -> Size {
+  if @group_positions.get(links) is some(at) { return at }
+
+  var group = Group {}
+  for link in links {
+    match @barriers[link] {
+      :allowance(account) => group.full_accounts.push(account)
+      :limit(limit) => group.limits.push(limit)
+    }
+  }
+
+  @group_positions[links] = @groups.size
+  @groups.push(group)
+  @groups.size - 1
 }
 
 fn Share.link_of(self, member: Str) -> Size? { try @member_links.get(member) }

@@ -1,8 +1,9 @@
-import ./samples { account, charges, folder }
+import ./samples { account, charges, folder, upload }
 import ./storage { Account, Folder, Problem }
+import ./uploads { Shortage }
 
 fn settle_stored(accounts: List<Account>, folders: List<Folder>) -> Settlement {
-  settle(Storage { accounts, folders })
+  settle(Storage { accounts, folders }, [])
 }
 
 fn Settlement.overdrafts(self) -> List<Int> { @usage.map(usage => Int(usage.overdraft)) }
@@ -76,4 +77,96 @@ test "the files may add up to the largest Int, and no more" {
   folders = [folder("f", most - 1, [("ann", most, most)])]
   expect settle_stored([account("ann", 0, private: 1)], folders).overdrafts() == [most]
   expect settle_stored([account("ann", 0, private: 2)], folders) fails Problem.too_much_stored
+}
+
+fn Settlement.verdicts(self) -> List<Verdict> { @decisions.map(decision => decision.verdict) }
+
+fn short(short_by: Size, group: Size = 0) -> Verdict { :no_space(Shortage { short_by, group }) }
+
+// Ann and Bob are full. Cy has 6 bytes free, but shares no folder with Ann. Di is full too.
+fn chain() -> Storage {
+  Storage {
+    accounts: [account("ann", 10), account("bob", 10), account("cy", 6), account("di", 0)],
+    folders: [
+      folder("solo", 0, [("ann", 99, 0), ("di", 0, 0)]),
+      folder("near", 10, [("ann", 99, 10), ("bob", 99, 0)]),
+      folder("far", 10, [("bob", 99, 10), ("cy", 99, 0)]),
+    ],
+  }
+}
+
+test "charges shift along a chain of folders, even for a member who's full and pays nothing" {
+  settled = settle(chain(), [upload("a", "di", "solo", 4)])
+  expect settled.verdicts() == [:accepted]
+  expect charges(settled.storage) == [[4, 0], [6, 4], [6, 4]]
+  expect settled.storage.folders[0].size == 4
+}
+
+test "shared charges move out of a private upload's way" {
+  settled = settle(chain(), [upload("a", "ann", none, 6)])
+  expect charges(settled.storage) == [[0, 0], [4, 6], [4, 6]]
+  expect settled.storage.accounts[0].private == 6
+}
+
+test "nothing shifts while one of the folder's own sponsors has room" {
+  expect charges(settle(chain(), [upload("a", "bob", "far", 6)]).storage)
+    == [[0, 0], [10, 0], [10, 6]]
+}
+
+test "a refusal names the whole chain, changes nothing, and lets a smaller upload through" {
+  batch = [upload("a", "ann", "solo", 7), upload("b", "ann", "solo", 9)]
+  refused = settle(chain(), batch)
+  expect refused.verdicts() == [short(1), short(3)]
+  expect refused.groups == [Group { full_accounts: ["ann", "bob", "cy"] }]
+  expect refused.storage == chain()
+  expect settle(chain(), batch + [upload("c", "ann", "solo", 6)]).verdicts()[2] == :accepted
+}
+
+test "a refusal names the limits that kept the bytes from an account with room" {
+  var storage = chain()
+  storage.folders[2].members[1].limit = 2
+  expect settle(storage, [upload("a", "ann", "solo", 3)]).groups
+    == [Group { full_accounts: ["ann", "bob"], limits: [:member_limit("far", "cy")] }]
+
+  storage.accounts[2].sponsor_limit = 1
+  expect settle(storage, [upload("a", "ann", "solo", 3)]).groups
+    == [Group { full_accounts: ["ann", "bob"], limits: [:sponsor_limit("cy")] }]
+}
+
+test "private uploads are decided first, and answered in the batch's order" {
+  batch = [upload("a", "ann", "solo", 4), upload("b", "cy", none, 4), upload("c", "cy", none, 4)]
+  settled = settle(chain(), batch)
+  expect settled.verdicts() == [short(2, group: 1), :accepted, short(2)]
+  expect settled.decisions.map(decision => decision.upload) == ["a", "b", "c"]
+}
+
+test "an overdrawn account goes no further over, and blocks nobody else" {
+  storage = Storage {
+    accounts: [account("ann", 1, private: 5), account("bob", 9)],
+    folders: [folder("f", 0, [("ann", 99, 0), ("bob", 99, 0)])],
+  }
+
+  batch = [upload("a", "ann", none, 1), upload("b", "ann", none, 0), upload("c", "ann", "f", 9)]
+  settled = settle(storage, batch)
+  expect settled.verdicts() == [short(1), :accepted, :accepted]
+  expect settled.overdrafts() == [4, 0]
+}
+
+test "a bad upload is refused by itself" {
+  settled = settle(chain(), [
+    upload("a", "eve", none, 1),
+    upload("b", "ann", "gone", 1),
+    upload("c", "cy", "solo", 1),
+    upload("d", "ann", "solo", Int.max_value()),
+    upload("e", "ann", "solo", 1),
+  ])
+  expect settled.verdicts()
+    == [:unknown_account, :unknown_folder, :not_a_member, :too_large, :accepted]
+}
+
+test "two uploads can't have one id" {
+  expect settle(chain(), [
+    upload("a", "ann", none, 1),
+    upload("a", "bob", none, 1),
+  ]) fails Problem.duplicate_upload("a")
 }

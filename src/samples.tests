@@ -1,5 +1,6 @@
 // Short ways to write a test's storage.
 import ./storage { Account, Amount, Folder, Member, Storage }
+import ./uploads { Upload }
 
 pub fn account(name: Str, allowance: Amount, private: Amount = 0) -> Account {
   Account { name, allowance, private }
@@ -12,6 +13,10 @@ pub fn folder(name: Str, size: Amount, members: [(Str, Amount, Amount)]) -> Fold
     size,
     members: members.map(((account, limit, charged)) => Member { account, limit, charged }),
   }
+}
+
+pub fn upload(id: Str, account: Str, folder: Str?, size: Amount) -> Upload {
+  Upload { id, account, folder, size }
 }
 
 // What each member of each folder pays for.

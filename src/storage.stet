@@ -43,6 +43,7 @@ pub data Usage {
 pub type Problem =
   | duplicate_account(Text)
   | duplicate_folder(Text)
+  | duplicate_upload(Text)
   | duplicate_member(folder: Text, account: Text)
   | unknown_member(folder: Text, account: Text)
   | unsponsored(folder: Text, bytes: Amount)
@@ -53,6 +54,7 @@ Problem is Shown {
     match self {
       :duplicate_account(name) => "there are two accounts named {name}"
       :duplicate_folder(name) => "there are two folders named {name}"
+      :duplicate_upload(id) => "there are two uploads with the id {id}"
       :duplicate_member(folder, account) => "folder {folder} lists {account} twice"
       :unknown_member(folder, account) => "folder {folder} lists {account}, who has no account"
       :unsponsored(folder, bytes) =>
