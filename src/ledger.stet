@@ -1,24 +1,35 @@
 // Keeps the charges as a flow in a network, whose links are the limits:
 //
 //   folder --member's limit--> sponsor --sponsor limit--> account --allowance--> sink
+//                                                            |                     ^
+//                                                            +--pool limit--> pool-+
 //
 // Shared bytes enter at their folder, and private ones at their account. A member's charge is the
 // flow on the link from the folder, so every flow is a permitted way to charge, and vice versa.
 import ./network { Network, sink }
-import ./storage { Account, Amount, Folder, Problem, Storage, Usage }
+import ./storage { Account, Amount, Folder, Pool, Problem, Storage, Usage }
 import ./uploads { Group, Limit, Shortage, Upload, Verdict }
 
 // No flow exceeds the size of all the files, which fits in an Int.
 const unlimited = Int.max_value()
 
-// Where an account is in the network.
-data Payer { node: Size, sponsor_node: Size, sponsor_link: Size, allowance_link: Size }
+// Where a pool is in the network.
+data Reserve { node: Size, link: Size }
+
+// Where an account is in the network. Its route through a pool is the link there and the one on.
+data Payer {
+  node: Size,
+  sponsor_node: Size,
+  sponsor_link: Size,
+  allowance_link: Size,
+  pool_route: [Size; 2]?,
+}
 
 // Where a folder is in the network. A member who sponsors nothing has no link.
 data Share { node: Size, member_links: Map<Text, Size?> }
 
 // What a link's capacity stands for.
-type Barrier = allowance(account: Text) | limit(Limit)
+type Barrier = allowance(account: Text) | pool(name: Text) | limit(Limit)
 
 pub type Ledger {
   // Its sizes are kept up to date, but its charges aren't.
@@ -32,6 +43,7 @@ pub type Ledger {
   payers: List<Payer> = [],
   shares: List<Share> = [],
 
+  reserves: Map<Text, Reserve> = Map(),
   account_positions: Map<Text, Size> = Map(),
   folder_positions: Map<Text, Size> = Map(),
 
@@ -44,10 +56,19 @@ pub type Ledger {
 pub fn Ledger.new(storage: Storage) -> Ledger {
   total_size = storage.total_size() else fail Problem.too_much_stored
   var ledger = Ledger { storage, total_size, network: Network.new() }
+  for pool in storage.pools { ledger.add_pool(pool) }
   for account in storage.accounts { ledger.add_account(account) }
   for folder in storage.folders { ledger.add_folder(folder) }
   ledger.charge_stored_files()
   ledger
+}
+
+fn Ledger.add_pool(edit self, pool: Pool) {
+  if @reserves.has(pool.name) { fail Problem.duplicate_pool(pool.name) }
+
+  node = @network.add_node()
+  link = @add_link(node, sink, pool.size, :pool(pool.name))
+  @reserves[pool.name] = Reserve { node, link }
 }
 
 fn Ledger.add_account(edit self, account: Account) {
@@ -58,8 +79,15 @@ fn Ledger.add_account(edit self, account: Account) {
   sponsor_node = @network.add_node()
   sponsor_link = @add_link(sponsor_node, node, account.sponsor_limit, :limit(:sponsor_limit(name)))
   allowance_link = @add_link(node, sink, account.allowance, :allowance(name))
+  pool_route: [Size; 2]? = if account.pool is some(pool) {
+    reserve = @reserves.get(pool) else fail Problem.unknown_pool(name, pool)
+    [@add_link(node, reserve.node, account.pool_limit, :limit(:pool_limit(name))), reserve.link]
+  } else {
+    none
+  }
+
   @account_positions[name] = @payers.size
-  @payers.push(Payer { node, sponsor_node, sponsor_link, allowance_link })
+  @payers.push(Payer { node, sponsor_node, sponsor_link, allowance_link, pool_route })
 }
 
 fn Ledger.add_folder(edit self, folder: Folder) {
@@ -121,6 +149,7 @@ fn Ledger.pay_directly(edit self, edit backlog: Backlog) {
   for at, payer in @payers {
     edit unpaid = backlog.accounts[at]
     unpaid -= @network.fill([payer.allowance_link], unpaid)
+    if payer.pool_route is some(route) { unpaid -= @network.fill(route, unpaid) }
   }
 }
 
@@ -183,6 +212,7 @@ fn Ledger.group_of(edit self, links: List<Size>) -> Size {
   for link in links {
     match @barriers[link] {
       :allowance(account) => group.full_accounts.push(account)
+      :pool(name) => group.full_pools.push(name)
       :limit(limit) => group.limits.push(limit)
     }
   }
@@ -221,6 +251,7 @@ pub fn Ledger.usage(self) -> List<Usage> {
       account: account.name,
       sponsored: @flow(payer.sponsor_link),
       from_allowance,
+      from_pool: @flow(payer.pool_route.map(route => route[0])),
       overdraft: used - from_allowance,
     }
   })

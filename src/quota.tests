@@ -1,5 +1,5 @@
 import ./samples { account, charges, folder, upload }
-import ./storage { Account, Folder, Problem }
+import ./storage { Account, Folder, Pool, Problem }
 import ./uploads { Shortage }
 
 fn settle_stored(accounts: List<Account>, folders: List<Folder>) -> Settlement {
@@ -15,7 +15,7 @@ test "private files come first, and then sponsors are filled in order, up to the
   )
   expect charges(settled.storage) == [[3, 0, 5, 12]]
   expect settled.usage[0]
-    == Usage { account: "ann", sponsored: 3, from_allowance: 10, overdraft: 0 }
+    == Usage { account: "ann", sponsored: 3, from_allowance: 10, from_pool: 0, overdraft: 0 }
 }
 
 test "a sponsor limit covers all of an account's folders" {
@@ -169,4 +169,59 @@ test "two uploads can't have one id" {
     upload("a", "ann", none, 1),
     upload("a", "bob", none, 1),
   ]) fails Problem.duplicate_upload("a")
+}
+
+// Ann and Bob share a pool, and Bob shares a folder with Cy.
+fn family() -> Storage {
+  Storage {
+    pools: [Pool { name: "family", size: 10 }],
+    accounts: [
+      Account { ..account("ann", 5), pool: "family" },
+      Account { ..account("bob", 0), pool: "family" },
+      account("cy", 3),
+    ],
+    folders: [folder("f", 8, [("bob", 99, 8), ("cy", 99, 0)])],
+  }
+}
+
+fn Settlement.draws(self) -> List<Int> { @usage.map(usage => Int(usage.from_pool)) }
+
+test "an account uses its allowance, then its pool, and only then has others' charges shifted" {
+  for (size, draws, paid) in [
+    (5, [0, 8, 0], [8, 0]),
+    (7, [2, 8, 0], [8, 0]),
+    (9, [4, 6, 0], [6, 2]),
+  ] {
+    settled = settle(family(), [upload("a", "ann", none, size)])
+    expect settled.draws() == draws
+    expect charges(settled.storage) == [paid]
+  }
+}
+
+test "a refusal names a full pool and the accounts that draw on it, or the limit on a draw" {
+  var storage = family()
+  settled = settle(storage, [upload("a", "ann", none, 11)])
+  expect settled.verdicts() == [short(1)]
+  expect settled.groups == [Group { full_accounts: ["ann", "bob", "cy"], full_pools: ["family"] }]
+
+  storage.accounts[0].pool_limit = 1
+  expect settle(storage, [upload("a", "ann", none, 7)]).groups
+    == [Group { full_accounts: ["ann"], limits: [:pool_limit("ann")] }]
+}
+
+test "a pool that's too small pays for private files first" {
+  var storage = family()
+  storage.accounts.swap(0, 1)
+  storage.accounts[1].private = 14
+  settled = settle(storage, [])
+  expect settled.draws() == [1, 9, 0]
+  expect settled.overdrafts() == [4, 0, 0]
+}
+
+test "a pool has to exist, once" {
+  expect settle(Storage { ..family(), pools: [] }, []) fails Problem.unknown_pool("ann", "family")
+  expect settle(
+    Storage { ..family(), pools: family().pools + family().pools },
+    [],
+  ) fails Problem.duplicate_pool("family")
 }

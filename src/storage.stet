@@ -3,7 +3,10 @@ import ./network
 
 pub type Amount = network.Amount
 
-pub data Storage { accounts: List<Account>, folders: List<Folder> = [] }
+pub data Storage { pools: List<Pool> = [], accounts: List<Account>, folders: List<Folder> = [] }
+
+// Space that a family or a team shares. An account draws on it once its own allowance is used up.
+pub data Pool { name: Text, size: Amount }
 
 pub data Account {
   name: Text,
@@ -14,6 +17,10 @@ pub data Account {
 
   // The most that it will sponsor in all folders together.
   sponsor_limit: Amount? = none,
+
+  // The pool that it draws on, and the most that it may draw.
+  pool: Text? = none,
+  pool_limit: Amount? = none,
 }
 
 // Where there's a choice, the members that are listed first are charged first.
@@ -34,6 +41,7 @@ pub data Usage {
   account: Text,
   sponsored: Amount,
   from_allowance: Amount,
+  from_pool: Amount,
 
   // Bytes that were already stored, and that no shifting can find room for.
   overdraft: Amount,
@@ -41,10 +49,12 @@ pub data Usage {
 
 // Why a request has no answer.
 pub type Problem =
+  | duplicate_pool(Text)
   | duplicate_account(Text)
   | duplicate_folder(Text)
   | duplicate_upload(Text)
   | duplicate_member(folder: Text, account: Text)
+  | unknown_pool(account: Text, pool: Text)
   | unknown_member(folder: Text, account: Text)
   | unsponsored(folder: Text, bytes: Amount)
   | too_much_stored
@@ -52,10 +62,12 @@ pub type Problem =
 Problem is Shown {
   fn text(self) -> Text {
     match self {
+      :duplicate_pool(name) => "there are two pools named {name}"
       :duplicate_account(name) => "there are two accounts named {name}"
       :duplicate_folder(name) => "there are two folders named {name}"
       :duplicate_upload(id) => "there are two uploads with the id {id}"
       :duplicate_member(folder, account) => "folder {folder} lists {account} twice"
+      :unknown_pool(account, pool) => "{account} draws on pool {pool}, which doesn't exist"
       :unknown_member(folder, account) => "folder {folder} lists {account}, who has no account"
       :unsponsored(folder, bytes) =>
         "nobody has agreed to sponsor {bytes.with_noun("byte", "bytes")} of folder {folder}"

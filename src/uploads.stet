@@ -32,8 +32,14 @@ pub data Group {
   // More allowance for any of these would make more room, and for any other account it wouldn't.
   full_accounts: List<Text> = [],
 
+  // The same is true of the size of these pools.
+  full_pools: List<Text> = [],
+
   // The limits that keep the bytes from reaching anybody else.
   limits: List<Limit> = [],
 }
 
-pub type Limit = sponsor_limit(account: Text) | member_limit(folder: Text, account: Text)
+pub type Limit =
+  | sponsor_limit(account: Text)
+  | pool_limit(account: Text)
+  | member_limit(folder: Text, account: Text)
