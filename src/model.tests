@@ -1,0 +1,250 @@
+// Compares `settle` with a model that knows nothing of flows. It tries every way to split each
+// folder among its members.
+import random
+import ./quota { Settlement, settle }
+import ./storage { Account, Amount, Folder, Member, Pool, Problem, Storage }
+import ./uploads { Group, Limit, Upload }
+
+const names: List<Text> = ["a", "b", "c", "d"]
+
+// More than any of these worlds can hold.
+const plenty = 1000
+
+// What each account sponsors.
+type Totals = [Int; 4]
+
+fn position(name: Str) -> Size {
+  names.find_where(each => each == name) else panic("it's in names")
+}
+
+// Adds every outcome of splitting `bytes` among these members, within their limits.
+fn add_splits(members: [Member], bytes: Int, totals: Totals, edit outcomes: Set<Totals>) {
+  member = members.first() else {
+    if bytes == 0 { outcomes.add(totals) }
+    return
+  }
+
+  for share in 0..=min(bytes, member.limit) {
+    var next = totals
+    next[position(member.account)] += share
+    add_splits(members[1..], bytes - share, next, edit outcomes)
+  }
+}
+
+// The bytes that no allowance or pool covers, or none if somebody sponsors more than they agreed.
+fn overdraft(storage: Storage, totals: Totals) -> Int? {
+  var uncovered = 0, wanted_of_pool = Map<Text, Int>()
+  for at, account in storage.accounts {
+    if totals[at] > (account.sponsor_limit else plenty) { return none }
+    over = max(0, account.private + totals[at] - account.allowance)
+    uncovered += over
+    if account.pool is some(pool) {
+      wanted_of_pool.get_or_insert(pool, 0) += min(over, account.pool_limit else plenty)
+    }
+  }
+
+  uncovered - storage.pools.sum(pool => min(pool.size, wanted_of_pool.get(pool.name) else 0))
+}
+
+// The best that any permitted charges can do, or none if there aren't any.
+fn least_overdraft(storage: Storage) -> Int? {
+  var outcomes = Set<Totals>()
+  outcomes.add([0; 4])
+  for folder in storage.folders {
+    var next = Set<Totals>()
+    for totals in outcomes { add_splits(folder.members, folder.size, totals, edit next) }
+    outcomes = next
+  }
+
+  outcomes.filter_map(totals => overdraft(storage, totals)).min()
+}
+
+fn with_upload(take storage: Storage, upload: Upload, size: Int) -> Storage {
+  if upload.folder is some(name) {
+    storage.folders[position(name)].size += size
+  } else {
+    storage.accounts[position(upload.account)].private += size
+  }
+
+  storage
+}
+
+// Whether this many of an upload's bytes can be stored without more overdraft.
+fn fits(storage: Storage, upload: Upload, size: Int) -> Bool {
+  least_overdraft(with_upload(storage, upload, size)) == least_overdraft(storage)
+}
+
+// The storage with no limit on anything that the group doesn't name. Nobody becomes a sponsor.
+fn limited_only_by(take storage: Storage, group: Group) -> Storage {
+  for edit pool in storage.pools {
+    if not group.full_pools.has(pool.name) { pool.size = plenty }
+  }
+
+  for edit account in storage.accounts {
+    if not group.full_accounts.has(account.name) { account.allowance = plenty }
+    if not group.limits.has(:sponsor_limit(account.name)) { account.sponsor_limit = none }
+    if not group.limits.has(:pool_limit(account.name)) { account.pool_limit = none }
+  }
+
+  for edit folder in storage.folders {
+    for edit member in folder.members {
+      is_named = group.limits.has(:member_limit(folder.name, member.account))
+      if member.limit > 0 and not is_named { member.limit = plenty }
+    }
+  }
+
+  storage
+}
+
+// Checks the group behind an upload of which `size` bytes are one too many.
+fn check_group(storage: Storage, upload: Upload, size: Int, group: Group) {
+  for at, account in storage.accounts {
+    var larger = copy storage
+    larger.accounts[at].allowance += 1
+    expect fits(larger, upload, size) == group.full_accounts.has(account.name)
+  }
+
+  for at, pool in storage.pools {
+    var larger = copy storage
+    larger.pools[at].size += 1
+    expect fits(larger, upload, size) == group.full_pools.has(pool.name)
+  }
+
+  // The group explains the refusal by itself, and needs each of its limits to do so.
+  expect not fits(limited_only_by(storage, group), upload, size)
+  for limit in group.limits {
+    fewer = Group { ..group, limits: group.limits.filter(other => other != limit) }
+    expect fits(limited_only_by(storage, fewer), upload, size)
+  }
+}
+
+// Checks that the charges add up, and are within every limit.
+fn check_charges(settled: Settlement) {
+  var totals = [0; 4]
+  for folder in settled.storage.folders {
+    expect folder.members.sum(member => member.charged) == folder.size
+    for member in folder.members {
+      expect member.charged <= member.limit
+      totals[position(member.account)] += member.charged
+    }
+  }
+
+  expect overdraft(settled.storage, totals) == settled.usage.sum(usage => usage.overdraft)
+  expect overdraft(settled.storage, totals) == least_overdraft(settled.storage)
+  for at, account in settled.storage.accounts {
+    usage = settled.usage[at]
+    used = account.private + totals[at]
+    expect usage.account == account.name and usage.sponsored == totals[at]
+    expect usage.from_allowance == min(used, account.allowance)
+    expect usage.from_allowance + usage.from_pool + usage.overdraft == used
+  }
+}
+
+fn without_charges(take storage: Storage) -> Storage {
+  for edit folder in storage.folders {
+    for edit member in folder.members { member.charged = 0 }
+  }
+
+  storage
+}
+
+// Checks one request, and returns how many uploads were refused.
+fn check_request(storage: Storage, batch: [Upload]) -> Int {
+  if least_overdraft(storage) is none {
+    expect settle(storage, batch) fails Problem.unsponsored(_, _)
+    return 0
+  }
+
+  before = settle(storage, [])
+  settled = settle(storage, batch)
+  check_charges(before)
+  check_charges(settled)
+  expect settled.usage.map(usage => usage.overdraft) == before.usage.map(usage => usage.overdraft)
+
+  var stored = copy storage, accepted = List<Upload>()
+  for at in List.filled_by(batch.size, at => at).sorted_by(at => batch[at].folder is not none) {
+    upload = batch[at]
+    verdict = settled.decisions[at].verdict
+    if fits(stored, upload, upload.size) {
+      expect verdict is :accepted
+      stored = with_upload(stored, upload, upload.size)
+      accepted.push(upload)
+      continue
+    }
+
+    :no_space(shortage) = verdict else panic("{upload.id} doesn't fit, but is {verdict}")
+    room = upload.size - shortage.short_by
+    expect fits(stored, upload, room) and not fits(stored, upload, room + 1)
+
+    // A group is about the room for new files, so it takes the overdrafts as given.
+    var forgiven = copy stored
+    for who, usage in before.usage { forgiven.accounts[who].allowance += usage.overdraft }
+    check_group(forgiven, upload, room + 1, settled.groups[shortage.group])
+  }
+
+  expect without_charges(settled.storage) == without_charges(stored)
+
+  // The refused uploads left no trace, and settling again moves nothing.
+  expect settle(storage, accepted).storage == settled.storage
+  expect settle(settled.storage, []).storage == settled.storage
+  batch.size - accepted.size
+}
+
+fn draw(edit rng: random.Rng, most: Size) -> Amount { rng.below(most + 1) }
+
+fn sometimes(edit rng: random.Rng, most: Size) -> Amount? {
+  if rng.below(4) == 0 { draw(edit rng, most) } else { none }
+}
+
+fn random_storage(edit rng: random.Rng) -> Storage {
+  pools = names[..2].map(name => Pool { name, size: draw(edit rng, 4) })
+  accounts = names.map(name => Account {
+    name,
+    allowance: draw(edit rng, 6),
+    private: draw(edit rng, 2),
+    sponsor_limit: sometimes(edit rng, 5),
+    pool: if rng.below(2) == 0 { names[rng.below(2)] } else { none },
+    pool_limit: sometimes(edit rng, 2),
+  })
+
+  folders = names.map(name => {
+    var people = copy names
+    rng.shuffle(edit people)
+    members = people[..2 + Int(rng.below(4) == 0)].map(account => Member {
+      account,
+      limit: sometimes(edit rng, 3) else plenty,
+      charged: draw(edit rng, 3),
+    })
+
+    Folder { name, size: draw(edit rng, 3), members }
+  })
+
+  Storage { pools, accounts, folders }
+}
+
+fn random_batch(edit rng: random.Rng, storage: Storage) -> List<Upload> {
+  List.filled_by(4, at => {
+    folder = storage.folders[rng.below(4)]
+    Upload {
+      id: "{at}",
+      account: folder.members[rng.below(2)].account,
+      folder: if rng.below(3) > 0 { folder.name } else { none },
+      size: draw(edit rng, 5),
+    }
+  })
+}
+
+fn check_seed(seed: u64) -> Int {
+  var rng = random.new(seed)
+  storage = random_storage(edit rng)
+  check_request(storage, random_batch(edit rng, storage))
+}
+
+test "every answer agrees with trying all the ways to charge" (seed: u64) { _ = check_seed(seed) }
+
+test "the random requests have plenty of both answers" {
+  set_time_limit(120s)
+  var refused = 0
+  for seed in 0..500 { refused += check_seed(u64(seed)) }
+  expect 500 <= refused <= 1500
+}
