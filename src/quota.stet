@@ -1,5 +1,6 @@
 // Decides whose allowance pays for each shared folder, and which uploads there's room for. This is
 // the library's entry point.
+import json { Json }
 import ./ledger { Ledger }
 import ./storage { Problem, Storage, Usage }
 import ./uploads { Group, Upload, Verdict }
@@ -19,6 +20,8 @@ pub data Settlement {
   // One for each account, in the same order.
   usage: List<Usage>,
 }
+
+pub Settlement is Json
 
 // Charges every stored byte, and then decides the uploads: the private ones first, and each kind in
 // the batch's order. It fails with a Problem if the request as a whole has no answer.
