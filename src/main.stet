@@ -1,4 +1,4 @@
-// quota [FILE]
+// quota [--json] [FILE]
 //
 // Reads a request in JSON from the file or from standard input, and prints its settlement.
 import cli
@@ -6,13 +6,17 @@ import io
 import json { Json }
 import system
 import ./quota
+import ./report
 import ./storage { Storage }
 import ./uploads { Upload }
 
 // Decides who pays for each shared folder, and which uploads there's room for.
-data Options { file: cli.FileOrDash? }
+data Options {
+  file: cli.FileOrDash?,  // the request, in JSON
+  as_json: Bool,          // print the settlement as JSON
+}
 
-Options is cli.Cli { file as "FILE" }
+Options is cli.Cli { file as "FILE", as_json as "--json" }
 
 data Request { storage: Storage, uploads: List<Upload> = [] }
 
@@ -36,7 +40,12 @@ fn main() -> u8 {
   request = json.decode_strict<Request>(input) catch e { return report_error(1, "{e}") }
   settled = quota.settle(request.storage, request.uploads) catch e { return report_error(1, "{e}") }
 
-  output = json.encode(settled) + "\n"
+  output = if options.as_json {
+    json.encode(settled) + "\n"
+  } else {
+    report.text(request.storage, settled)
+  }
+
   io.with_stdout(add => add(output)) catch e {
     return report_error(3, "the output is incomplete: {e}")
   }

@@ -10,9 +10,32 @@ fn with_tool(scene: fn()) {
 
 fn with_accounts(accounts: Str) -> Text { `{"storage": {"accounts": [` + accounts + `]}}` }
 
-test "the settlement is printed as JSON" with scenarios {
+const holiday_report = """
+  Uploads
+    thesis: accepted
+    film: refused, 35 bytes short, see group 0
+    song: accepted
+  Groups
+    0: full accounts: ann, bob, cy; full pools: family
+  Folders
+    photos: 40 bytes, ann pays 15 (was 40), bob pays 25 (was 0)
+    band: 55 bytes, bob pays 25 (was 50), cy pays 30 (was 0)
+  Accounts
+    ann: 85 private and 15 sponsored, using 100 of 100
+    bob: 0 private and 50 sponsored, using 50 of 50
+    cy: 10 private and 30 sponsored, using 30 of 30 and 10 from family
+
+  """
+
+test "the README's example" with scenarios {
   with_tool(() => {
-    output = run_command("holiday.json").stdout
+    expect run_command("holiday.json") == CommandResult { stdout: holiday_report }
+  })
+}
+
+test "the settlement can be printed as JSON" with scenarios {
+  with_tool(() => {
+    output = run_command("--json holiday.json").stdout
     for part in [
       `{"decisions":[{"upload":"thesis","verdict":"accepted"},`,
       `{"upload":"film","verdict":{"no_space":{"short_by":35,"group":0}}}`,
@@ -27,8 +50,8 @@ test "the settlement is printed as JSON" with scenarios {
 
 test "a settlement's storage can go in the next request" with scenarios {
   with_tool(() => {
-    first = json.decode<Settlement>(run_command("holiday.json").stdout)
-    next = run_command("-", input: json.encode(Request { storage: first.storage }))
+    first = json.decode<Settlement>(run_command("--json holiday.json").stdout)
+    next = run_command("--json -", input: json.encode(Request { storage: first.storage }))
     expect json.decode<Settlement>(next.stdout) == Settlement { ..first, decisions: [], groups: [] }
   })
 }

@@ -23,6 +23,8 @@ cat > request.json <<'END'
  "uploads": [{"id": "a", "account": "ann", "size": 11}]}
 END
 expect_exit 0 "$PROGRAM" request.json
+expect_text out 'a: refused, 1 byte short'
+expect_exit 0 "$PROGRAM" --json request.json
 expect_text out '"short_by":1'
 
 echo '{' > broken.json
