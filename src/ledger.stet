@@ -115,67 +115,74 @@ fn Ledger.add_link(edit self, from: Size, to: Size, limit: Amount?, take barrier
   @network.add_link(from, to, limit else unlimited)
 }
 
-// The bytes that have no room yet, for each account and each folder.
-data Backlog { accounts: List<Amount>, folders: List<Amount> }
-
 fn Ledger.charge_stored_files(edit self) {
-  var backlog = Backlog {
-    accounts: @storage.accounts.map(account => account.private),
-    folders: @storage.folders.map(folder => folder.size),
-  }
-
-  // Private files come first, and then the charges that stood before. Nothing is shifted yet.
-  @pay_directly(edit backlog)
-  @restore_charges(edit backlog)
-  @pay_directly(edit backlog)
-
-  @place_backlog(edit backlog)
+  // Private files come first, and then the charges that stood before.
+  for at, payer in @payers { @network.supply(payer.node, @storage.accounts[at].private) }
+  @pay_directly()
+  for at, share in @shares { @network.supply(share.node, @storage.folders[at].size) }
+  @restore_charges()
+  @charge_waiting_bytes()
 
   // Stored files are never dropped, so what's left goes over somebody's allowance. After that,
   // nobody may go further over.
   for payer in @payers { @network.set_capacity(payer.allowance_link, unlimited) }
-  @place_backlog(edit backlog)
+  @charge_waiting_bytes()
   for at, payer in @payers {
     used = @flow(payer.allowance_link)
     @network.set_capacity(payer.allowance_link, max(@storage.accounts[at].allowance, used))
   }
 
-  for at, bytes in backlog.folders {
+  for at, share in @shares {
+    bytes = @network.waiting[share.node]
     if bytes > 0 { fail Problem.unsponsored(@storage.folders[at].name, bytes) }
   }
 }
 
-fn Ledger.pay_directly(edit self, edit backlog: Backlog) {
-  for at, payer in @payers {
-    edit unpaid = backlog.accounts[at]
-    unpaid -= @network.fill([payer.allowance_link], unpaid)
-    if payer.pool_route is some(route) { unpaid -= @network.fill(route, unpaid) }
-  }
-}
-
 // Passes each earlier charge to its account, as far as the folder's size and the limits allow.
-fn Ledger.restore_charges(edit self, edit backlog: Backlog) {
-  for folder_at, folder in @storage.folders {
+fn Ledger.restore_charges(edit self) {
+  for at, folder in @storage.folders {
     for member in folder.members {
-      link = @shares[folder_at].link_of(member.account) else continue
-      at = @account_positions.get(member.account) else panic("add_folder checks the members")
-      wanted = min(member.charged, backlog.folders[folder_at])
-      kept = @network.fill([link, @payers[at].sponsor_link], wanted)
-      backlog.folders[folder_at] -= kept
-      backlog.accounts[at] += kept
+      if @shares[at].link_of(member.account) is some(link) {
+        @network.pass([link, @payer(member.account).sponsor_link], member.charged)
+      }
     }
   }
 }
 
-fn Ledger.place_backlog(edit self, edit backlog: Backlog) {
-  var stuck = Set<Size>()
-  for at, payer in @payers {
-    backlog.accounts[at] = @network.place_most(payer.node, backlog.accounts[at], edit stuck)
-  }
+// Nothing is shifted until all that can be paid for without shifting has been.
+fn Ledger.charge_waiting_bytes(edit self) {
+  @pay_directly()
+  for at in 0..@shares.size { @sponsor_directly(at) }
+  @network.drain()
+}
 
-  for at, share in @shares {
-    backlog.folders[at] = @network.place_most(share.node, backlog.folders[at], edit stuck)
+// Pays for the bytes that wait at each account, from its allowance and then from its pool.
+fn Ledger.pay_directly(edit self) {
+  for payer in @payers {
+    @network.pass([payer.allowance_link])
+    if payer.pool_route is some(route) { @network.pass(route) }
   }
+}
+
+// Pays for the bytes that wait at a folder, from its sponsors' allowances and then their pools.
+fn Ledger.sponsor_directly(edit self, at: Size) {
+  if @network.waiting[@shares[at].node] == 0 { return }
+
+  for from_pool in [false, true] {
+    for name, member_link in @shares[at].member_links {
+      link = member_link else continue
+      payer = @payer(name)
+      if not from_pool {
+        @network.pass([link, payer.sponsor_link, payer.allowance_link])
+      } else if payer.pool_route is some(route) {
+        @network.pass([link, payer.sponsor_link, route[0], route[1]])
+      }
+    }
+  }
+}
+
+fn Ledger.payer(self, member: Str) -> Payer {
+  @payers[@account_positions.get(member) else panic("add_folder checks the members")]
 }
 
 // Stores and charges the whole upload, or none of it.

@@ -15,7 +15,15 @@ pub const sink = 0
 // The positions of the links that leave a node, and of those that enter it.
 data Junction { outgoing: List<Size> = [], incoming: List<Size> = [] }
 
-pub type Network { pub readonly links: List<Link>, junctions: List<Junction>, search: Search }
+pub type Network {
+  pub readonly links: List<Link>,
+
+  // The bytes at each node. The sink's have arrived, and the others have yet to be sent on.
+  pub readonly waiting: List<Amount>,
+
+  junctions: List<Junction>,
+  search: Search,
+}
 
 // Why some bytes can't be placed.
 pub data Blockage {
@@ -29,12 +37,13 @@ pub data Blockage {
 
 // Returns a network that has only the sink.
 pub fn Network.new() -> Network {
-  Network { links: [], junctions: [Junction {}], search: Search {} }
+  Network { links: [], waiting: [0], junctions: [Junction {}], search: Search {} }
 }
 
 pub fn Network.node_count(self) -> Size { @junctions.size }
 
 pub fn Network.add_node(edit self) -> Size {
+  @waiting.push(0)
   @junctions.push(Junction {})
   @junctions.size - 1
 }
@@ -56,55 +65,77 @@ pub fn Network.set_capacity(edit self, id: Size, capacity: Amount) {
   @links[id].capacity = capacity
 }
 
-// Adds as many bytes as fit, up to `amount`, to each link of a route, and returns how many.
-pub fn Network.fill(edit self, route: [Size], amount: Amount) -> Amount {
-  var sent = amount
-  for id in route { sent = min(sent, @links[id].room(is_forward: true)) }
-  for id in route { @links[id].flow += sent }
-  sent
+// Adds bytes at a node, where they wait to be sent on.
+pub fn Network.supply(edit self, node: Size, amount: Amount) {
+  require sink < node < @node_count()
+
+  @waiting[node] += amount
 }
 
-// Sends as many of `amount` bytes as it can from `source` to the sink, and returns how many are
-// left. `stuck` gathers the nodes that turn out to have no route, so that later calls can skip
-// them. It stays true until a capacity is raised or a link is added.
-pub fn Network.place_most(
-  edit self,
-  source: Size,
-  amount: Amount,
-  edit stuck: Set<Size>,
-) -> Amount {
-  require sink < source < @node_count()
+// Passes up to `most` of the bytes that wait at the start of a route along it, as many as fit.
+pub fn Network.pass(edit self, route: [Size], most: Amount = Int.max_value()) {
+  require route.size > 0
 
-  var earlier_flows = Map<Size, Amount>(), left = amount
-  while left > 0 {
-    @search.run(@links, @junctions, source, left, stuck)
-    if @search.exits.is_empty() {
-      for step in @search.steps { stuck.add(step.node) }
-      break
-    }
+  var amount = min(most, @waiting[@links[route[0]].from])
+  for id in route { amount = min(amount, @links[id].room(is_forward: true)) }
+  for id in route { move(edit @links[id], true, amount, edit @waiting) }
+}
 
-    left -= @search.send(edit @links, left, edit earlier_flows)
+// Sends as many of the waiting bytes to the sink as any rerouting allows.
+pub fn Network.drain(edit self) {
+  var sources = List<Size>(), earlier_flows = Map<Size, Amount>()
+  for node in 1..@node_count() {
+    if @waiting[node] > 0 { sources.push(node) }
   }
 
-  left
+  @drain_from(edit sources, edit earlier_flows)
 }
 
 // Sends `amount` more bytes from `source` to the sink. If they can't all get there, it changes
-// nothing and says why.
+// nothing and says why. No other bytes may be waiting.
 pub fn Network.place(edit self, source: Size, amount: Amount) -> Blockage? {
   require sink < source < @node_count()
 
-  var earlier_flows = Map<Size, Amount>(), left = amount
-  while left > 0 {
-    @search.run(@links, @junctions, source, left, avoided: Set())
-    if @search.exits.is_empty() {
-      blockage = Blockage { short_by: left, links: @search.boundary(@junctions, @links) }
-      for id, flow in earlier_flows { @links[id].flow = flow }
-      return blockage
+  if amount == 0 { return none }
+
+  delivered = @waiting[sink]
+  var sources: List<Size> = [source], earlier_flows = Map<Size, Amount>()
+  @supply(source, amount)
+  @drain_from(edit sources, edit earlier_flows)
+  if sources.is_empty() { return none }
+
+  blockage = Blockage { short_by: @waiting[source], links: @search.boundary(@junctions, @links) }
+  for id, flow in earlier_flows { @links[id].flow = flow }
+  for node in sources { @waiting[node] = 0 }
+  @waiting[sink] = delivered
+  blockage
+}
+
+// `sources` lists the nodes where bytes wait, both before and after. If any are left, the search
+// has all that they can reach. The first time that a link changes, `earlier_flows` gets its flow.
+fn Network.drain_from(edit self, edit sources: List<Size>, edit earlier_flows: Map<Size, Amount>) {
+  while not sources.is_empty() {
+    @search.run(@links, @junctions, @waiting, sources)
+    if not @search.has_reached_sink { return }
+
+    @search.send(edit @links, edit @waiting, edit earlier_flows)
+    sources.clear()
+    for step in @search.steps {
+      if step.node != sink and @waiting[step.node] > 0 { sources.push(step.node) }
     }
-
-    left -= @search.send(edit @links, left, edit earlier_flows)
   }
+}
 
-  none
+// How many bytes can cross a link. Going backward takes bytes off it.
+fn Link.room(self, is_forward: Bool) -> Amount {
+  if is_forward { @capacity - @flow } else { @flow }
+}
+
+// Moves up to `most` waiting bytes across a link. It's the only way that bytes get anywhere.
+fn move(edit link: Link, is_forward: Bool, most: Amount, edit waiting: [Amount]) {
+  (from, to) = if is_forward { (link.from, link.to) } else { (link.to, link.from) }
+  amount = min(most, min(waiting[from], link.room(is_forward)))
+  link.flow = if is_forward { link.flow + amount } else { link.flow - amount }
+  waiting[from] -= amount
+  waiting[to] += amount
 }

@@ -30,10 +30,13 @@ test "bytes that don't all fit change nothing" {
 
 test "a route is filled as far as its narrowest link allows" {
   var network = crossroads()
-  expect network.fill([1, 4], 4) == 4
-  expect network.fill([1, 4], 50) == 6
+  network.supply(1, 50)
+  network.pass([1, 4], most: 4)
+  expect network.waiting == [4, 46, 0, 0, 0]
+  network.pass([1, 4])
+  expect network.waiting == [10, 40, 0, 0, 0]
   network.set_capacity(4, 11)
-  expect network.fill([1, 4], 50) == 1
+  network.pass([1, 4])
   expect network.flows() == [0, 11, 0, 0, 11]
 }
 
@@ -92,15 +95,21 @@ test "bytes are placed exactly when no set of nodes is overloaded" (
   }
 }
 
-test "placing what fits leaves out as few bytes as possible" (
+test "draining leaves as few bytes waiting as possible, and where they entered" (
   links: [(Source, Node, Few); 12],
-  demands: List<(Source, Few)>,
+  demands: List<(Source, Few, Bool)>,
 ) {
-  var network = small_network(links), supplies = [0; model_nodes], stuck = Set<Size>(), left = 0
-  for (source, amount) in demands {
+  var network = small_network(links), supplies = [0; model_nodes]
+  for (source, amount, drains_now) in demands {
     supplies[source] += amount
-    left += network.place_most(source, amount, edit stuck)
-    expect left == worst_excess(network.links, supplies)
-    expect network.net_outflow(sink) == left - supplies.sum()
+    network.supply(source, amount)
+    if not drains_now { continue }
+
+    network.drain()
+    expect network.waiting[1..].sum() == worst_excess(network.links, supplies)
+    for node, supply in supplies {
+      expect network.net_outflow(node) + network.waiting[node] == supply
+      expect node == sink or network.waiting[node] <= supply
+    }
   }
 }

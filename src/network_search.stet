@@ -2,28 +2,27 @@
 // that has flow, which takes those bytes off it and sends them another way.
 part of network
 
-// A move along a link, in a tree of routes.
+// A move along a link, in a tree of routes that starts at a source.
 data Step {
   node: Size,    // Where it arrives.
+  root: Size,    // The position of its source's step.
   parent: Size,  // The position of the step before it.
   link: Size,
   is_forward: Bool,
-  width: Amount,  // The most that the route up to here could carry, when it was found.
+  width: Amount,  // The most that the route up to here should carry.
 }
 
 type Search {
-  // A step for each node that was reached, apart from the sink. The first is the source, and only
-  // its node and width mean anything.
+  // A step for each node that was reached, and for each arrival at the sink. The sources come
+  // first, and their parents and links mean nothing.
   steps: List<Step> = [],
+  has_reached_sink: Bool = false,
 
-  // The steps that arrive at the sink, best first.
-  exits: List<Step> = [],
+  // For each source, how many of its bytes have no route yet.
+  wanted: List<Amount> = [],
 
-  // How much more the exits would have to carry.
-  wanted: Amount = 0,
-
-  // Where each node is in `steps`. It's never cleared, since a stale entry points past the end or
-  // at another node. So a search only takes time for the nodes that it reaches.
+  // Where each node but the sink is in `steps`. It's never cleared, since a stale entry points past
+  // the end or at another node. So a search only takes time for the nodes that it reaches.
   positions: List<Size> = [],
 }
 
@@ -32,107 +31,86 @@ fn Search.has_reached(self, node: Size) -> Bool {
   at < @steps.size and @steps[at].node == node
 }
 
-// Looks for routes until they might carry `wanted` bytes, or there are no more. Routes with the
-// fewest backward steps come first, so that bytes are only moved when they have to be.
-// It doesn't go on from a node in `avoided`.
-fn Search.run(
-  edit self,
-  links: [Link],
-  junctions: [Junction],
-  source: Size,
-  wanted: Amount,
-  avoided: Set<Size>,
-) {
+// Looks for routes until they might carry all that waits at the sources, or there are no more.
+// Those with the fewest backward steps come first, so bytes are only moved when they have to be.
+fn Search.run(edit self, links: [Link], junctions: [Junction], waiting: [Amount], sources: [Size]) {
   @positions.grow_to(junctions.size, 0)
   @steps.clear()
-  @exits.clear()
-  @wanted = wanted
-  @visit(Step { node: source, parent: 0, link: 0, is_forward: true, width: wanted })
+  @wanted.clear()
+  @has_reached_sink = false
+  for root, node in sources {
+    @wanted.push(waiting[node])
+    @visit(Step { node, root, parent: root, link: 0, is_forward: true, width: waiting[node] })
+  }
 
   var forward_done: Size = 0, backward_done: Size = 0
-  while @wanted > 0 and backward_done < @steps.size {
-    is_forward = forward_done < @steps.size
-    at = if is_forward { forward_done } else { backward_done }
-    node = @steps[at].node
-    if not avoided.has(node) {
-      @follow(links, junctions[node].links(is_forward), at, is_forward)
+  while backward_done < @steps.size {
+    if forward_done < @steps.size {
+      @follow(links, junctions, forward_done, is_forward: true)
+      forward_done += 1
+    } else {
+      @follow(links, junctions, backward_done, is_forward: false)
+      backward_done += 1
     }
-
-    if is_forward { forward_done += 1 } else { backward_done += 1 }
   }
 }
 
-fn Junction.links(self, is_forward: Bool) -> [Size] {
-  if is_forward { @outgoing } else { @incoming }
-}
+// Goes on from the step at `parent`, along each link that has room in the given direction.
+fn Search.follow(edit self, links: [Link], junctions: [Junction], parent: Size, is_forward: Bool) {
+  from = @steps[parent]
+  if from.node == sink { return }
 
-// Goes on from the step at `parent`, along each of these links that can be used.
-fn Search.follow(edit self, links: [Link], ids: [Size], parent: Size, is_forward: Bool) {
-  for id in ids {
+  junction = junctions[from.node]
+  for id in if is_forward { junction.outgoing[..] } else { junction.incoming[..] } {
+    if @wanted[from.root] == 0 { return }
+
     link = links[id]
-    width = min(@steps[parent].width, link.room(is_forward))
+    width = min(from.width, link.room(is_forward))
     node = if is_forward { link.to } else { link.from }
-    if width > 0 { @visit(Step { node, parent, link: id, is_forward, width }) }
+    if width > 0 {
+      @visit(Step { node, root: from.root, parent, link: id, is_forward, width })
+    }
   }
 }
 
 fn Search.visit(edit self, step: Step) {
   if step.node == sink {
-    @exits.push(step)
-    @wanted -= min(@wanted, step.width)
+    width = min(step.width, @wanted[step.root])
+    @wanted[step.root] -= width
+    @steps.push(Step { ..step, width })
+    @has_reached_sink = true
   } else if not @has_reached(step.node) {
     @positions[step.node] = @steps.size
     @steps.push(step)
   }
 }
 
-fn Link.room(self, is_forward: Bool) -> Amount {
-  if is_forward { @capacity - @flow } else { @flow }
+// For each step, how many bytes can cross it and go on to the sink.
+fn Search.loads(self) -> List<Amount> {
+  var loads = List<Amount>.filled(@steps.size, 0)
+  for at in reverse @wanted.size..@steps.size {
+    step = @steps[at]
+    loads[at] = if step.node == sink { step.width } else { min(loads[at], step.width) }
+    loads[step.parent] += loads[at]
+  }
+
+  loads
 }
 
-// Sends up to `limit` bytes along the routes that were found, and returns how many went. The first
-// time that a link changes, its flow is kept in `earlier_flows`.
+// Sends bytes along all the routes at once, so a link that many of them share is crossed once.
 fn Search.send(
   self,
   edit links: [Link],
-  limit: Amount,
-  edit earlier_flows: Map<Size, Amount>,
-) -> Amount {
-  var sent: Amount = 0
-  for exit in @exits {
-    // Routes share links, so the ones before may have left less than this one's width.
-    amount = min(limit - sent, @room_to(exit, links))
-    if amount > 0 { @send_to(exit, amount, edit links, edit earlier_flows) }
-    sent += amount
-  }
-
-  sent
-}
-
-// The most that the route to an exit can carry now.
-fn Search.room_to(self, exit: Step, links: [Link]) -> Amount {
-  var step = exit, room = exit.width
-  loop {
-    room = min(room, links[step.link].room(step.is_forward))
-    if step.parent == 0 or room == 0 { return room }
-    step = @steps[step.parent]
-  }
-}
-
-fn Search.send_to(
-  self,
-  exit: Step,
-  amount: Amount,
-  edit links: [Link],
+  edit waiting: [Amount],
   edit earlier_flows: Map<Size, Amount>,
 ) {
-  var step = exit
-  loop {
-    flow = links[step.link].flow
-    if not earlier_flows.has(step.link) { earlier_flows[step.link] = flow }
-    links[step.link].flow = if step.is_forward { flow + amount } else { flow - amount }
-    if step.parent == 0 { return }
-    step = @steps[step.parent]
+  loads = @loads()
+  for at in @wanted.size..@steps.size {
+    if loads[at] == 0 { continue }
+
+    step = @steps[at]
+    if not earlier_flows.has(step.link) { earlier_flows[step.link] = links[step.link].flow }
+    move(edit links[step.link], step.is_forward, loads[at], edit waiting)
   }
 }
 
