@@ -25,6 +25,35 @@ pub type Network {
   search: Search,
 }
 
+// How many more bytes leave a node than arrive there.
+pub spec fn outflow(links: [Link], node: Int) -> Int { links.sum(link => link.outflow(node)) }
+
+pub spec fn Link.outflow(self, node: Int) -> Int {
+  (if @from == node { @flow } else { 0 }) - (if @to == node { @flow } else { 0 })
+}
+
+// Whether two lists have the same links, whatever flows along them.
+pub spec fn same_limits(a: [Link], b: [Link]) -> Bool {
+  a.size == b.size and every id in 0..a.size {
+    a[id].from == b[id].from and a[id].to == b[id].to and a[id].capacity == b[id].capacity
+  }
+}
+
+// Whether the second state only has its bytes in other places: no limit has changed, and what was
+// supplied at each node is still accounted for, once.
+pub spec fn only_moved(
+  old_links: [Link],
+  old_waiting: [Amount],
+  links: [Link],
+  waiting: [Amount],
+) -> Bool {
+  same_limits(old_links, links)
+    and waiting.size == old_waiting.size
+    and every node in 0..waiting.size {
+      outflow(links, node) + waiting[node] == outflow(old_links, node) + old_waiting[node]
+    }
+}
+
 // Why some bytes can't be placed.
 pub data Blockage {
   // How many of them there's no room for.
@@ -75,14 +104,21 @@ pub fn Network.supply(edit self, node: Size, amount: Amount) {
 // Passes up to `most` of the bytes that wait at the start of a route along it, as many as fit.
 pub fn Network.pass(edit self, route: [Size], most: Amount = Int.max_value()) {
   require route.size > 0
+  claim only_moved(old @links, old @waiting, @links, @waiting)
 
   var amount = min(most, @waiting[@links[route[0]].from])
   for id in route { amount = min(amount, @links[id].room(is_forward: true)) }
-  for id in route { move(edit @links[id], true, amount, edit @waiting) }
+  for id in route {
+    invariant only_moved(old @links, old @waiting, @links, @waiting)
+
+    move(edit @links, edit @waiting, id, true, amount)
+  }
 }
 
 // Sends as many of the waiting bytes to the sink as any rerouting allows.
 pub fn Network.drain(edit self) {
+  claim only_moved(old @links, old @waiting, @links, @waiting)
+
   var sources = List<Size>(), earlier_flows = Map<Size, Amount>()
   for node in 1..@node_count() {
     if @waiting[node] > 0 { sources.push(node) }
@@ -114,7 +150,11 @@ pub fn Network.place(edit self, source: Size, amount: Amount) -> Blockage? {
 // `sources` lists the nodes where bytes wait, both before and after. If any are left, the search
 // has all that they can reach. The first time that a link changes, `earlier_flows` gets its flow.
 fn Network.drain_from(edit self, edit sources: List<Size>, edit earlier_flows: Map<Size, Amount>) {
+  claim only_moved(old @links, old @waiting, @links, @waiting)
+
   while not sources.is_empty() {
+    invariant only_moved(old @links, old @waiting, @links, @waiting)
+
     @search.run(@links, @junctions, @waiting, sources)
     if not @search.has_reached_sink { return }
 
@@ -132,10 +172,13 @@ fn Link.room(self, is_forward: Bool) -> Amount {
 }
 
 // Moves up to `most` waiting bytes across a link. It's the only way that bytes get anywhere.
-fn move(edit link: Link, is_forward: Bool, most: Amount, edit waiting: [Amount]) {
+fn move(edit links: [Link], edit waiting: [Amount], id: Size, is_forward: Bool, most: Amount) {
+  claim only_moved(old links, old waiting, links, waiting)
+
+  link = links[id]
   (from, to) = if is_forward { (link.from, link.to) } else { (link.to, link.from) }
   amount = min(most, min(waiting[from], link.room(is_forward)))
-  link.flow = if is_forward { link.flow + amount } else { link.flow - amount }
+  links[id].flow = if is_forward { link.flow + amount } else { link.flow - amount }
   waiting[from] -= amount
   waiting[to] += amount
 }

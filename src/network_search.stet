@@ -104,13 +104,17 @@ fn Search.send(
   edit waiting: [Amount],
   edit earlier_flows: Map<Size, Amount>,
 ) {
+  claim only_moved(old links, old waiting, links, waiting)
+
   loads = @loads()
   for at in @wanted.size..@steps.size {
+    invariant only_moved(old links, old waiting, links, waiting)
+
     if loads[at] == 0 { continue }
 
     step = @steps[at]
     if not earlier_flows.has(step.link) { earlier_flows[step.link] = links[step.link].flow }
-    move(edit links[step.link], step.is_forward, loads[at], edit waiting)
+    move(edit links, edit waiting, step.link, step.is_forward, loads[at])
   }
 }
 
