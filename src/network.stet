@@ -21,9 +21,16 @@ pub type Network {
   // The bytes at each node. The sink's have arrived, and the others have yet to be sent on.
   pub readonly waiting: List<Amount>,
 
+  // Whether it's known that every byte has arrived.
+  pub readonly is_drained: Bool = true,
+
   junctions: List<Junction>,
   search: Search,
 }
+  claim @waiting.size == @junctions.size, @waiting.size > 0
+  claim if @is_drained {
+    every node in 1..@waiting.size { @waiting[node] == 0 }
+  }
 
 // How many more bytes leave a node than arrive there.
 pub spec fn outflow(links: [Link], node: Int) -> Int { links.sum(link => link.outflow(node)) }
@@ -52,6 +59,15 @@ pub spec fn only_moved(
     and every node in 0..waiting.size {
       outflow(links, node) + waiting[node] == outflow(old_links, node) + old_waiting[node]
     }
+}
+
+// Whether `links` is a way to take all of this network's bytes to the sink, and `amount` more from
+// `source`, within the same limits. A Link's flow is always within its capacity.
+pub spec fn Network.is_routing(self, links: [Link], source: Int, amount: Int) -> Bool {
+  same_limits(@links, links) and every node in 1..@waiting.size {
+    added = if node == source { amount } else { 0 }
+    outflow(links, node) == outflow(@links, node) + @waiting[node] + added
+  }
 }
 
 // Why some bytes can't be placed.
@@ -98,6 +114,7 @@ pub fn Network.set_capacity(edit self, id: Size, capacity: Amount) {
 pub fn Network.supply(edit self, node: Size, amount: Amount) {
   require sink < node < @node_count()
 
+  @is_drained = false
   @waiting[node] += amount
 }
 
@@ -106,6 +123,7 @@ pub fn Network.pass(edit self, route: [Size], most: Amount = Int.max_value()) {
   require route.size > 0
   claim only_moved(old @links, old @waiting, @links, @waiting)
 
+  @is_drained = false
   var amount = min(most, @waiting[@links[route[0]].from])
   for id in route { amount = min(amount, @links[id].room(is_forward: true)) }
   for id in route {
@@ -121,6 +139,9 @@ pub fn Network.drain(edit self) {
 
   var sources = List<Size>(), earlier_flows = Map<Size, Amount>()
   for node in 1..@node_count() {
+    invariant every other in 1..node { @waiting[other] == 0 or sources.has(other) }
+    invariant every other in sources { sink < other < node and @waiting[other] > 0 }
+
     if @waiting[node] > 0 { sources.push(node) }
   }
 
@@ -128,9 +149,16 @@ pub fn Network.drain(edit self) {
 }
 
 // Sends `amount` more bytes from `source` to the sink. If they can't all get there, it changes
-// nothing and says why. No other bytes may be waiting.
+// nothing and says why.
 pub fn Network.place(edit self, source: Size, amount: Amount) -> Blockage? {
-  require sink < source < @node_count()
+  require sink < source < @node_count(), @is_drained
+  claim @is_drained
+
+  // The new bytes all reach the sink, and so do all that were there.
+  claim if result is none { (old self).is_routing(@links, source, amount) }
+
+  // A refusal leaves every byte where it was.
+  claim if result is not none { @links == old @links and @waiting == old @waiting }
 
   if amount == 0 { return none }
 
@@ -141,28 +169,69 @@ pub fn Network.place(edit self, source: Size, amount: Amount) -> Blockage? {
   if sources.is_empty() { return none }
 
   blockage = Blockage { short_by: @waiting[source], links: @search.boundary(@junctions, @links) }
-  for id, flow in earlier_flows { @links[id].flow = flow }
-  for node in sources { @waiting[node] = 0 }
+  restore_flows(edit @links, earlier_flows)
+  for at, node in sources {
+    invariant @waiting.size == (old @waiting).size, not @is_drained
+    invariant every other in 1..@waiting.size { @waiting[other] == 0 or sources[at..].has(other) }
+
+    @waiting[node] = 0
+  }
+
   @waiting[sink] = delivered
+  @is_drained = true
   blockage
+}
+
+fn restore_flows(edit links: [Link], flows: Map<Size, Amount>) {
+  claim same_limits(old links, links)
+  claim every id in 0..links.size { links[id].flow == (flows.get(id) else (old links)[id].flow) }
+
+  for id, flow in flows {
+    invariant same_limits(old links, links)
+    invariant every other in 0..links.size {
+      is_done = flows.has(other) and not _rest.has(other)
+      if is_done {
+        flows.get(other) == links[other].flow
+      } else {
+        links[other] == (old links)[other]
+      }
+    }
+
+    links[id].flow = flow
+  }
 }
 
 // `sources` lists the nodes where bytes wait, both before and after. If any are left, the search
 // has all that they can reach. The first time that a link changes, `earlier_flows` gets its flow.
 fn Network.drain_from(edit self, edit sources: List<Size>, edit earlier_flows: Map<Size, Amount>) {
+  proved require lists_waiting(sources, @waiting), earlier_flows.is_empty()
   claim only_moved(old @links, old @waiting, @links, @waiting)
+  claim lists_waiting(sources, @waiting), @is_drained == sources.is_empty()
+  claim can_undo(earlier_flows, old @links, @links)
 
+  @is_drained = false
   while not sources.is_empty() {
     invariant only_moved(old @links, old @waiting, @links, @waiting)
+    invariant lists_waiting(sources, @waiting), can_undo(earlier_flows, old @links, @links)
 
     @search.run(@links, @junctions, @waiting, sources)
     if not @search.has_reached_sink { return }
 
     @search.send(edit @links, edit @waiting, edit earlier_flows)
-    sources.clear()
-    for step in @search.steps {
-      if step.node != sink and @waiting[step.node] > 0 { sources.push(step.node) }
-    }
+    sources = @search.nodes_with_bytes(@waiting)
+  }
+
+  @is_drained = true
+}
+
+spec fn lists_waiting(sources: [Size], waiting: [Amount]) -> Bool {
+  (every node in 1..waiting.size { waiting[node] == 0 or sources.has(node) })
+    and every node in sources { sink < node < waiting.size and waiting[node] > 0 }
+}
+
+spec fn can_undo(earlier_flows: Map<Size, Amount>, old_links: [Link], links: [Link]) -> Bool {
+  old_links.size == links.size and every id in 0..links.size {
+    old_links[id].flow == (earlier_flows.get(id) else links[id].flow)
   }
 }
 
@@ -171,12 +240,22 @@ fn Link.room(self, is_forward: Bool) -> Amount {
   if is_forward { @capacity - @flow } else { @flow }
 }
 
+// The node that crossing a link arrives at.
+fn Link.end(self, is_forward: Bool) -> Size {
+  if is_forward { @to } else { @from }
+}
+
 // Moves up to `most` waiting bytes across a link. It's the only way that bytes get anywhere.
 fn move(edit links: [Link], edit waiting: [Amount], id: Size, is_forward: Bool, most: Amount) {
   claim only_moved(old links, old waiting, links, waiting)
+  claim every other in 0..links.size { other == id or links[other] == (old links)[other] }
+  claim every node in 0..waiting.size {
+    node == links[id].end(is_forward) or waiting[node] <= (old waiting)[node]
+  }
 
   link = links[id]
-  (from, to) = if is_forward { (link.from, link.to) } else { (link.to, link.from) }
+  from = link.end(not is_forward)
+  to = link.end(is_forward)
   amount = min(most, min(waiting[from], link.room(is_forward)))
   links[id].flow = if is_forward { link.flow + amount } else { link.flow - amount }
   waiting[from] -= amount

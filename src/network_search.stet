@@ -31,20 +31,38 @@ fn Search.has_reached(self, node: Size) -> Bool {
   at < @steps.size and @steps[at].node == node
 }
 
+spec fn Search.has_step(self, node: Int) -> Bool {
+  any step in @steps { step.node == node }
+}
+
+// Every step after the sources' arrives where its link leads.
+spec fn Search.follows(self, links: [Link]) -> Bool {
+  every at in @wanted.size..@steps.size {
+    step = @steps[at]
+    step.link < links.size and step.node == links[step.link].end(step.is_forward)
+  }
+}
+
 // Looks for routes until they might carry all that waits at the sources, or there are no more.
 // Those with the fewest backward steps come first, so bytes are only moved when they have to be.
 fn Search.run(edit self, links: [Link], junctions: [Junction], waiting: [Amount], sources: [Size]) {
+  claim @follows(links), every node in sources { @has_step(node) }
+
   @positions.grow_to(junctions.size, 0)
   @steps.clear()
   @wanted.clear()
   @has_reached_sink = false
   for root, node in sources {
+    invariant @steps.size <= @wanted.size, every done in sources[..root] { @has_step(done) }
+
     @wanted.push(waiting[node])
     @visit(Step { node, root, parent: root, link: 0, is_forward: true, width: waiting[node] })
   }
 
   var forward_done: Size = 0, backward_done: Size = 0
   while backward_done < @steps.size {
+    invariant @follows(links), every node in sources { @has_step(node) }
+
     if forward_done < @steps.size {
       @follow(links, junctions, forward_done, is_forward: true)
       forward_done += 1
@@ -57,16 +75,21 @@ fn Search.run(edit self, links: [Link], junctions: [Junction], waiting: [Amount]
 
 // Goes on from the step at `parent`, along each link that has room in the given direction.
 fn Search.follow(edit self, links: [Link], junctions: [Junction], parent: Size, is_forward: Bool) {
+  proved require @follows(links)
+  claim @follows(links), (old @steps).is_prefix_of(@steps)
+
   from = @steps[parent]
   if from.node == sink { return }
 
   junction = junctions[from.node]
   for id in if is_forward { junction.outgoing[..] } else { junction.incoming[..] } {
+    invariant @follows(links), (old @steps).is_prefix_of(@steps)
+
     if @wanted[from.root] == 0 { return }
 
     link = links[id]
     width = min(from.width, link.room(is_forward))
-    node = if is_forward { link.to } else { link.from }
+    node = link.end(is_forward)
     if width > 0 {
       @visit(Step { node, root: from.root, parent, link: id, is_forward, width })
     }
@@ -104,11 +127,19 @@ fn Search.send(
   edit waiting: [Amount],
   edit earlier_flows: Map<Size, Amount>,
 ) {
+  proved require @follows(links)
   claim only_moved(old links, old waiting, links, waiting)
+  claim every node in 0..waiting.size { waiting[node] <= (old waiting)[node] or @has_step(node) }
+  claim keeps_first(old earlier_flows, old links, earlier_flows, links)
 
   loads = @loads()
   for at in @wanted.size..@steps.size {
     invariant only_moved(old links, old waiting, links, waiting)
+    invariant every node in 0..waiting.size {
+      waiting[node] <= (old waiting)[node] or @has_step(node)
+    }
+
+    invariant keeps_first(old earlier_flows, old links, earlier_flows, links)
 
     if loads[at] == 0 { continue }
 
@@ -116,6 +147,39 @@ fn Search.send(
     if not earlier_flows.has(step.link) { earlier_flows[step.link] = links[step.link].flow }
     move(edit links, edit waiting, step.link, step.is_forward, loads[at])
   }
+}
+
+spec fn keeps_first(
+  old_flows: Map<Size, Amount>,
+  old_links: [Link],
+  flows: Map<Size, Amount>,
+  links: [Link],
+) -> Bool {
+  old_links.size == links.size and every id in 0..links.size {
+    (old_flows.get(id) else old_links[id].flow) == (flows.get(id) else links[id].flow)
+  }
+}
+
+// The nodes that were reached and have bytes waiting, apart from the sink.
+fn Search.nodes_with_bytes(self, waiting: [Amount]) -> List<Size> {
+  claim every node in result { sink < node < waiting.size and waiting[node] > 0 }
+  claim every node in 1..waiting.size {
+    if @has_step(node) and waiting[node] > 0 { result.has(node) }
+  }
+
+  var nodes = List<Size>()
+  for at, step in @steps {
+    invariant every node in nodes { sink < node < waiting.size and waiting[node] > 0 }
+    invariant every done in @steps[..at] {
+      if done.node != sink and done.node < waiting.size and waiting[done.node] > 0 {
+        nodes.has(done.node)
+      }
+    }
+
+    if step.node != sink and waiting[step.node] > 0 { nodes.push(step.node) }
+  }
+
+  nodes
 }
 
 // The links that lead out of the nodes that were reached, in order.
