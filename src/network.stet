@@ -3,7 +3,7 @@
 //
 // The library's graph.Network doesn't suit: its capacities end at 4 GiB, and it always starts from
 // an empty flow, so it would forget who was paying.
-part network_search
+part network_search, network_terms, network_cuts
 
 pub type Amount = Int where it >= 0
 
@@ -28,9 +28,20 @@ pub type Network {
   search: Search,
 }
   claim @waiting.size == @junctions.size, @waiting.size > 0
+  claim is_indexed(@links, @junctions)
   claim if @is_drained {
     every node in 1..@waiting.size { @waiting[node] == 0 }
   }
+
+// Whether each link is listed at both of its ends, so that a search can't miss it.
+spec fn is_indexed(links: [Link], junctions: [Junction]) -> Bool {
+  every id, link in links {
+    link.from < junctions.size
+      and link.to < junctions.size
+      and junctions[link.from].outgoing.has(id)
+      and junctions[link.to].incoming.has(id)
+  }
+}
 
 // How many more bytes leave a node than arrive there.
 pub spec fn outflow(links: [Link], node: Int) -> Int { links.sum(link => link.outflow(node)) }
@@ -59,6 +70,13 @@ pub spec fn only_moved(
     and every node in 0..waiting.size {
       outflow(links, node) + waiting[node] == outflow(old_links, node) + old_waiting[node]
     }
+}
+
+// Whether `other` takes all the bytes to the sink, including those that are waiting.
+pub spec fn delivers_all(links: [Link], waiting: [Amount], other: [Link]) -> Bool {
+  same_limits(links, other) and every node in 1..waiting.size {
+    outflow(other, node) == outflow(links, node) + waiting[node]
+  }
 }
 
 // Whether `links` is a way to take all of this network's bytes to the sink, and `amount` more from
@@ -137,6 +155,9 @@ pub fn Network.pass(edit self, route: [Size], most: Amount = Int.max_value()) {
 pub fn Network.drain(edit self) {
   claim only_moved(old @links, old @waiting, @links, @waiting)
 
+  // Bytes are only left waiting if there's no way to deliver them all.
+  claim @is_drained or every links: List<Link> { not delivers_all(@links, @waiting, links) }
+
   var sources = List<Size>(), earlier_flows = Map<Size, Amount>()
   for node in 1..@node_count() {
     invariant every other in 1..node { @waiting[other] == 0 or sources.has(other) }
@@ -160,6 +181,11 @@ pub fn Network.place(edit self, source: Size, amount: Amount) -> Blockage? {
   // A refusal leaves every byte where it was.
   claim if result is not none { @links == old @links and @waiting == old @waiting }
 
+  // They're only refused if there's no way at all to route them along with the others.
+  claim if result is not none {
+    every links: List<Link> { not (old self).is_routing(links, source, amount) }
+  }
+
   if amount == 0 { return none }
 
   delivered = @waiting[sink]
@@ -167,6 +193,10 @@ pub fn Network.place(edit self, source: Size, amount: Amount) -> Blockage? {
   @supply(source, amount)
   @drain_from(edit sources, edit earlier_flows)
   if sources.is_empty() { return none }
+
+  prove every links: List<Link> {
+    if (old self).is_routing(links, source, amount) { delivers_all(@links, @waiting, links) }
+  }
 
   blockage = Blockage { short_by: @waiting[source], links: @search.boundary(@junctions, @links) }
   restore_flows(edit @links, earlier_flows)
@@ -208,6 +238,7 @@ fn Network.drain_from(edit self, edit sources: List<Size>, edit earlier_flows: M
   claim only_moved(old @links, old @waiting, @links, @waiting)
   claim lists_waiting(sources, @waiting), @is_drained == sources.is_empty()
   claim can_undo(earlier_flows, old @links, @links)
+  claim @is_drained or every other: List<Link> { not delivers_all(@links, @waiting, other) }
 
   @is_drained = false
   while not sources.is_empty() {
@@ -215,24 +246,21 @@ fn Network.drain_from(edit self, edit sources: List<Size>, edit earlier_flows: M
     invariant lists_waiting(sources, @waiting), can_undo(earlier_flows, old @links, @links)
 
     @search.run(@links, @junctions, @waiting, sources)
-    if not @search.has_reached_sink { return }
+    if not @search.has_reached_sink {
+      spec inside = range_list(0, @waiting.size).map(node => @search.is_reached(node))
+      prove is_sealed(@links, inside)
+      prove every other: List<Link> { not delivers_all(@links, @waiting, other) } by {
+        no_way_out(@links, @waiting, inside, sources[0], other)
+      }
+
+      return
+    }
 
     @search.send(edit @links, edit @waiting, edit earlier_flows)
     sources = @search.nodes_with_bytes(@waiting)
   }
 
   @is_drained = true
-}
-
-spec fn lists_waiting(sources: [Size], waiting: [Amount]) -> Bool {
-  (every node in 1..waiting.size { waiting[node] == 0 or sources.has(node) })
-    and every node in sources { sink < node < waiting.size and waiting[node] > 0 }
-}
-
-spec fn can_undo(earlier_flows: Map<Size, Amount>, old_links: [Link], links: [Link]) -> Bool {
-  old_links.size == links.size and every id in 0..links.size {
-    old_links[id].flow == (earlier_flows.get(id) else links[id].flow)
-  }
 }
 
 // How many bytes can cross a link. Going backward takes bytes off it.

@@ -27,33 +27,35 @@ type Search {
 }
 
 fn Search.has_reached(self, node: Size) -> Bool {
+  claim result == @is_reached(node)
+
   at = @positions[node]
   at < @steps.size and @steps[at].node == node
 }
 
-spec fn Search.has_step(self, node: Int) -> Bool {
-  any step in @steps { step.node == node }
-}
-
-// Every step after the sources' arrives where its link leads.
-spec fn Search.follows(self, links: [Link]) -> Bool {
-  every at in @wanted.size..@steps.size {
-    step = @steps[at]
-    step.link < links.size and step.node == links[step.link].end(step.is_forward)
-  }
+fn Junction.links(self, is_forward: Bool) -> [Size] {
+  if is_forward { @outgoing } else { @incoming }
 }
 
 // Looks for routes until they might carry all that waits at the sources, or there are no more.
 // Those with the fewest backward steps come first, so bytes are only moved when they have to be.
 fn Search.run(edit self, links: [Link], junctions: [Junction], waiting: [Amount], sources: [Size]) {
-  claim @follows(links), every node in sources { @has_step(node) }
+  proved require lists_waiting(sources, waiting)
+  claim @follows(links), every node in sources { @has_step(node) and @is_reached(node) }
+  claim if not @has_reached_sink {
+    not @is_reached(sink)
+      and @has_followed(links, junctions, @steps.size, true)
+      and @has_followed(links, junctions, @steps.size, false)
+  }
 
   @positions.grow_to(junctions.size, 0)
   @steps.clear()
   @wanted.clear()
   @has_reached_sink = false
   for root, node in sources {
-    invariant @steps.size <= @wanted.size, every done in sources[..root] { @has_step(done) }
+    invariant @steps.size <= @wanted.size,
+      every done in sources[..root] { @has_step(done) and @is_reached(done) }
+    invariant @is_eager()
 
     @wanted.push(waiting[node])
     @visit(Step { node, root, parent: root, link: 0, is_forward: true, width: waiting[node] })
@@ -61,7 +63,13 @@ fn Search.run(edit self, links: [Link], junctions: [Junction], waiting: [Amount]
 
   var forward_done: Size = 0, backward_done: Size = 0
   while backward_done < @steps.size {
-    invariant @follows(links), every node in sources { @has_step(node) }
+    invariant @follows(links), every node in sources { @has_step(node) and @is_reached(node) }
+    invariant backward_done <= forward_done <= @steps.size
+    invariant if not @has_reached_sink {
+      @is_eager()
+        and @has_followed(links, junctions, forward_done, true)
+        and @has_followed(links, junctions, backward_done, false)
+    }
 
     if forward_done < @steps.size {
       @follow(links, junctions, forward_done, is_forward: true)
@@ -76,14 +84,21 @@ fn Search.run(edit self, links: [Link], junctions: [Junction], waiting: [Amount]
 // Goes on from the step at `parent`, along each link that has room in the given direction.
 fn Search.follow(edit self, links: [Link], junctions: [Junction], parent: Size, is_forward: Bool) {
   proved require @follows(links)
-  claim @follows(links), (old @steps).is_prefix_of(@steps)
+  claim @follows(links), @extends(old self), parent < (old @steps).size
+  claim if (old self).is_eager() and not @has_reached_sink {
+    node = @steps[parent].node
+    node < junctions.size and @has_tried(links, junctions[node].links(is_forward), is_forward)
+  }
 
   from = @steps[parent]
   if from.node == sink { return }
 
-  junction = junctions[from.node]
-  for id in if is_forward { junction.outgoing[..] } else { junction.incoming[..] } {
-    invariant @follows(links), (old @steps).is_prefix_of(@steps)
+  ids = junctions[from.node].links(is_forward)
+  for at, id in ids {
+    invariant @follows(links), @extends(old self)
+    invariant if (old self).is_eager() and not @has_reached_sink {
+      @has_tried(links, ids[..at], is_forward)
+    }
 
     if @wanted[from.root] == 0 { return }
 
@@ -146,17 +161,6 @@ fn Search.send(
     step = @steps[at]
     if not earlier_flows.has(step.link) { earlier_flows[step.link] = links[step.link].flow }
     move(edit links, edit waiting, step.link, step.is_forward, loads[at])
-  }
-}
-
-spec fn keeps_first(
-  old_flows: Map<Size, Amount>,
-  old_links: [Link],
-  flows: Map<Size, Amount>,
-  links: [Link],
-) -> Bool {
-  old_links.size == links.size and every id in 0..links.size {
-    (old_flows.get(id) else old_links[id].flow) == (flows.get(id) else links[id].flow)
   }
 }
 
