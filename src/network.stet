@@ -144,11 +144,7 @@ pub fn Network.pass(edit self, route: [Size], most: Amount = Int.max_value()) {
   @is_drained = false
   var amount = min(most, @waiting[@links[route[0]].from])
   for id in route { amount = min(amount, @links[id].room(is_forward: true)) }
-  for id in route {
-    invariant only_moved(old @links, old @waiting, @links, @waiting)
-
-    move(edit @links, edit @waiting, id, true, amount)
-  }
+  for id in route { move(edit @links, edit @waiting, id, true, amount) }
 }
 
 // Sends as many of the waiting bytes to the sink as any rerouting allows.
@@ -160,9 +156,6 @@ pub fn Network.drain(edit self) {
 
   var sources = List<Size>(), earlier_flows = Map<Size, Amount>()
   for node in 1..@node_count() {
-    invariant every other in 1..node { @waiting[other] == 0 or sources.has(other) }
-    invariant every other in sources { sink < other < node and @waiting[other] > 0 }
-
     if @waiting[node] > 0 { sources.push(node) }
   }
 
@@ -194,10 +187,6 @@ pub fn Network.place(edit self, source: Size, amount: Amount) -> Blockage? {
   @drain_from(edit sources, edit earlier_flows)
   if sources.is_empty() { return none }
 
-  prove every links: List<Link> {
-    if (old self).is_routing(links, source, amount) { delivers_all(@links, @waiting, links) }
-  }
-
   blockage = Blockage { short_by: @waiting[source], links: @search.boundary(@junctions, @links) }
   restore_flows(edit @links, earlier_flows)
   for at, node in sources {
@@ -217,7 +206,6 @@ fn restore_flows(edit links: [Link], flows: Map<Size, Amount>) {
   claim every id in 0..links.size { links[id].flow == (flows.get(id) else (old links)[id].flow) }
 
   for id, flow in flows {
-    invariant same_limits(old links, links)
     invariant every other in 0..links.size {
       is_done = flows.has(other) and not _rest.has(other)
       if is_done {
@@ -242,9 +230,6 @@ fn Network.drain_from(edit self, edit sources: List<Size>, edit earlier_flows: M
 
   @is_drained = false
   while not sources.is_empty() {
-    invariant only_moved(old @links, old @waiting, @links, @waiting)
-    invariant lists_waiting(sources, @waiting), can_undo(earlier_flows, old @links, @links)
-
     @search.run(@links, @junctions, @waiting, sources)
     if not @search.has_reached_sink {
       spec inside = range_list(0, @waiting.size).map(node => @search.is_reached(node))

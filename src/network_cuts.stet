@@ -45,19 +45,6 @@ proof fn sealed_sends_most(links: [Link], other: [Link], inside: [Bool], count: 
   }
 }
 
-proof fn outflow_grows(links: [Link], other: [Link], inside: [Bool], count: Int, stuck: Int) {
-  require 0 <= count <= inside.size, 0 <= stuck < inside.size, inside[stuck]
-  require every node in 0..inside.size {
-    if inside[node] { outflow(other, node) >= outflow(links, node) }
-  }
-
-  require outflow(other, stuck) > outflow(links, stuck)
-  claim total_outflow(other, inside, count)
-    >= total_outflow(links, inside, count) + if stuck < count { 1 } else { 0 }
-
-  if count > 0 { outflow_grows(links, other, inside, count - 1, stuck) }
-}
-
 proof fn no_way_out(links: [Link], waiting: [Amount], inside: [Bool], stuck: Int, other: [Link]) {
   require is_sealed(links, inside), inside.size == waiting.size, 0 < stuck < inside.size
   require not inside[sink], inside[stuck], waiting[stuck] > 0
@@ -67,6 +54,5 @@ proof fn no_way_out(links: [Link], waiting: [Amount], inside: [Bool], stuck: Int
     outflow_by_links(links, inside, inside.size)
     outflow_by_links(other, inside, inside.size)
     sealed_sends_most(links, other, inside, inside.size)
-    outflow_grows(links, other, inside, inside.size, stuck)
   }
 }

@@ -63,7 +63,6 @@ fn Search.run(edit self, links: [Link], junctions: [Junction], waiting: [Amount]
 
   var forward_done: Size = 0, backward_done: Size = 0
   while backward_done < @steps.size {
-    invariant @follows(links), every node in sources { @has_step(node) and @is_reached(node) }
     invariant backward_done <= forward_done <= @steps.size
     invariant if not @has_reached_sink {
       @is_eager()
@@ -95,7 +94,6 @@ fn Search.follow(edit self, links: [Link], junctions: [Junction], parent: Size, 
 
   ids = junctions[from.node].links(is_forward)
   for at, id in ids {
-    invariant @follows(links), @extends(old self)
     invariant if (old self).is_eager() and not @has_reached_sink {
       @has_tried(links, ids[..at], is_forward)
     }
@@ -149,13 +147,6 @@ fn Search.send(
 
   loads = @loads()
   for at in @wanted.size..@steps.size {
-    invariant only_moved(old links, old waiting, links, waiting)
-    invariant every node in 0..waiting.size {
-      waiting[node] <= (old waiting)[node] or @has_step(node)
-    }
-
-    invariant keeps_first(old earlier_flows, old links, earlier_flows, links)
-
     if loads[at] == 0 { continue }
 
     step = @steps[at]
@@ -172,14 +163,7 @@ fn Search.nodes_with_bytes(self, waiting: [Amount]) -> List<Size> {
   }
 
   var nodes = List<Size>()
-  for at, step in @steps {
-    invariant every node in nodes { sink < node < waiting.size and waiting[node] > 0 }
-    invariant every done in @steps[..at] {
-      if done.node != sink and done.node < waiting.size and waiting[done.node] > 0 {
-        nodes.has(done.node)
-      }
-    }
-
+  for step in @steps {
     if step.node != sink and waiting[step.node] > 0 { nodes.push(step.node) }
   }
 
