@@ -1,6 +1,7 @@
 // Decides whose allowance pays for each shared folder, and which uploads there's room for. This is
 // the library's entry point.
 import json { Json }
+import ./audit
 import ./ledger { Ledger }
 import ./storage { Problem, Storage, Usage }
 import ./uploads { Group, Upload, Verdict }
@@ -26,6 +27,14 @@ pub Settlement is Json
 // Charges every stored byte, and then decides the uploads: the private ones first, and each kind in
 // the batch's order. It fails with a Problem if the request as a whole has no answer.
 pub fn settle(storage: Storage, batch: [Upload]) -> Settlement {
+  // Every shared byte is charged exactly once, to a member who agreed to sponsor it.
+  claim if succeeds {
+    every folder in result.storage.folders {
+      folder.members.sum(member => member.charged) == folder.size
+        and every member in folder.members { member.charged <= member.limit }
+    }
+  }
+
   var ids = Set<Text>()
   for upload in batch {
     if ids.has(upload.id) { fail Problem.duplicate_upload(upload.id) }
@@ -35,16 +44,17 @@ pub fn settle(storage: Storage, batch: [Upload]) -> Settlement {
   var ledger = Ledger.new(storage)
   private_verdicts =
     batch.map(upload => if upload.folder is none { ledger.admit(upload) } else { none })
-  var decisions = List<Decision>()
+  var decisions = List<Decision>(), accepted = List<Upload>()
   for at, upload in batch {
     verdict = private_verdicts[at] else ledger.admit(upload)
+    if verdict is :accepted { accepted.push(upload) }
     decisions.push(Decision { upload: upload.id, verdict })
   }
 
-  Settlement {
-    decisions,
-    groups: ledger.groups,
-    storage: ledger.charged_storage(),
-    usage: ledger.usage(),
-  }
+  after = ledger.charged_storage()
+  if not after.folders.all(audit.is_sponsored) { panic("a folder's charges are wrong") }
+  if not audit.keeps_sponsor_limits(after) { panic("an account sponsors more than it agreed to") }
+  if not audit.keeps_files(storage, accepted, after) { panic("the files don't add up") }
+
+  Settlement { decisions, groups: ledger.groups, storage: after, usage: ledger.usage() }
 }

@@ -29,7 +29,8 @@ pub data Shortage {
 // What stands in an upload's way, after all the shifting that could help it. "Full" counts the
 // part of the upload that would have fitted. Each list is in the storage's order.
 pub data Group {
-  // More allowance for any of these would make more room, and for any other account it wouldn't.
+  // More allowance for any of these would make more room, once any overdraft in the group is paid
+  // off. For any other account, it wouldn't.
   full_accounts: List<Text> = [],
 
   // The same is true of the size of these pools.
