@@ -153,7 +153,17 @@ fn Ledger.restore_charges(edit self) {
 fn Ledger.charge_waiting_bytes(edit self) {
   @pay_directly()
   for at in 0..@shares.size { @sponsor_directly(at) }
+  for at in 0..@shares.size { @hand_to_sponsors(at) }
   @network.drain()
+}
+
+// Passes the bytes that wait at a folder to its sponsors, whether they have room or not. A search
+// takes only one source through each account, so it would otherwise be run for each of an
+// account's folders in turn.
+fn Ledger.hand_to_sponsors(edit self, at: Size) {
+  for name, member_link in @shares[at].member_links {
+    if member_link is some(link) { @network.pass([link, @payer(name).sponsor_link]) }
+  }
 }
 
 // Pays for the bytes that wait at each account, from its allowance and then from its pool.

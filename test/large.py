@@ -80,6 +80,13 @@ def hub():
     return pools, accounts, folders, uploads_to(folders, COUNT // 10, GB)
 
 
+def owner():
+    """An account's shared charges all have to move, for folders that only it sponsors."""
+    accounts = [account(n, GB if n > 0 else COUNT * GB) for n in range(COUNT)]
+    shared = [folder(n, GB, [0, n]) for n in range(1, COUNT)]
+    return [], accounts, shared + [folder(COUNT + n, GB, [0]) for n in range(1, COUNT)], []
+
+
 def check(request, answer):
     """Checks the charges against the request, and returns how many uploads were accepted."""
     decided = zip(request["uploads"], answer["decisions"], strict=True)
@@ -104,7 +111,7 @@ def check(request, answer):
     return len(accepted)
 
 
-for shape in friends, overfull, teams, chain, hub:
+for shape in friends, overfull, teams, chain, hub, owner:
     pools, accounts, folders, batch = shape()
     storage = {"pools": pools, "accounts": accounts, "folders": folders}
     request = {"storage": storage, "uploads": batch}
@@ -115,6 +122,7 @@ for shape in friends, overfull, teams, chain, hub:
     answer = json.loads(output)
     accepted = check(request, answer)
     print(f"{shape.__name__}: {accepted} of {len(batch)} accepted in {seconds:.1f} s", flush=True)
+    assert any(usage["overdraft"] for usage in answer["usage"]) == (shape is overfull)
     if shape is chain:
         verdicts = [decision["verdict"] for decision in answer["decisions"]]
         assert verdicts == [{"no_space": {"short_by": 1, "group": 0}}, "accepted"]
