@@ -20,3 +20,25 @@
 4. An upload is refused for space only when no permitted shifting of charges would make room.
 5. An upload is taken whole or not at all, and a refused one changes nobody's charges.
 6. A refusal names the full accounts that are behind it, and no others.
+
+## Other rules
+- A folder's bytes can be split among its sponsors at any byte.
+- Any member may upload to a folder, even one who's full or sponsors nothing.
+- An account uses its own allowance before its pool, and draws on at most one pool. A pool pays for
+  private files and sponsored bytes alike.
+- New shared bytes go to the sponsors' own allowances first, and then to their pools. Existing
+  charges shift only when those are full, by short chains before long ones.
+- An earlier charge stays unless its room is needed, or it's over a limit or an allowance. If a
+  folder has shrunk, the members who are listed last are relieved first.
+- An overdraft stays with the account that was paying. Bytes that nobody was paying for go to the
+  first sponsor whose limits allow it. A pool that's too small pays for private files first, and
+  serves its accounts in the order that they're listed.
+- An upload from an unknown account, to an unknown folder or from a non-member is refused by
+  itself. A repeated name or upload id, or a storage that names an unknown account or pool, fails
+  the whole request. Names are compared exactly.
+- An empty upload needs no room, so even an overdrawn account may make one.
+- A group describes the moment of the refusal, and its accounts count as full with the part of the
+  upload that would have fitted. So they may show some room in the final usage.
+- All the files together must fit in 2^63 - 1 bytes. An upload that would pass that is refused as
+  too large, and a storage that already does fails the request.
+- The command refuses a request with a field that it doesn't know.
