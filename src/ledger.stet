@@ -42,6 +42,7 @@ pub type Ledger {
   // These are in the same order as the storage's lists.
   payers: List<Payer> = [],
   shares: List<Share> = [],
+  overdrafts: List<Amount> = [],
 
   reserves: Map<Text, Reserve> = Map(),
   account_positions: Map<Text, Size> = Map(),
@@ -116,25 +117,49 @@ fn Ledger.add_link(edit self, from: Size, to: Size, limit: Amount?, take barrier
 }
 
 fn Ledger.charge_stored_files(edit self) {
-  // Private files come first, and then the charges that stood before.
   for at, payer in @payers { @network.supply(payer.node, @storage.accounts[at].private) }
-  @pay_directly()
   for at, share in @shares { @network.supply(share.node, @storage.folders[at].size) }
+
+  // Private files come first, and then the charges that stood before.
+  @pay_for_private_files()
   @restore_charges()
   @charge_waiting_bytes()
+  if not @network.is_drained { @overdraw() }
 
-  // Stored files are never dropped, so what's left goes over somebody's allowance. After that,
-  // nobody may go further over.
+  // An overdraft takes no further part, so no upload can add to it.
+  @overdrafts = @payers.map(payer => @network.waiting[payer.node])
+  @network.write_off()
+}
+
+// Stored files are never dropped, so the bytes that there's no room for go to a sponsor anyway.
+// They're left waiting at the accounts that are over quota.
+fn Ledger.overdraw(edit self) {
   for payer in @payers { @network.set_capacity(payer.allowance_link, unlimited) }
   @charge_waiting_bytes()
-  for at, payer in @payers {
-    used = @flow(payer.allowance_link)
-    @network.set_capacity(payer.allowance_link, max(@storage.accounts[at].allowance, used))
-  }
-
   for at, share in @shares {
     bytes = @network.waiting[share.node]
     if bytes > 0 { fail Problem.unsponsored(@storage.folders[at].name, bytes) }
+  }
+
+  // So far, a pool has served whichever bytes got there first. Now that the charges are known,
+  // everything is paid for again, in the proper order.
+  for at, payer in @payers {
+    @network.take_back([payer.allowance_link])
+    if payer.pool_route is some(route) { @network.take_back(route) }
+    @network.set_capacity(payer.allowance_link, @storage.accounts[at].allowance)
+  }
+
+  @pay_for_private_files()
+  @pay_directly()
+}
+
+fn Ledger.pay_for_private_files(edit self) {
+  for at, payer in @payers {
+    account = @storage.accounts[at]
+    @network.pass([payer.allowance_link], account.private)
+    if payer.pool_route is some(route) {
+      @network.pass(route, max(account.private - account.allowance, 0))
+    }
   }
 }
 
@@ -260,16 +285,13 @@ pub fn Ledger.charged_storage(self) -> Storage {
 
 pub fn Ledger.usage(self) -> List<Usage> {
   List.filled_by(@payers.size, at => {
-    account = @storage.accounts[at]
     payer = @payers[at]
-    used = @flow(payer.allowance_link)
-    from_allowance = min(used, account.allowance)
     Usage {
-      account: account.name,
+      account: @storage.accounts[at].name,
       sponsored: @flow(payer.sponsor_link),
-      from_allowance,
+      from_allowance: @flow(payer.allowance_link),
       from_pool: @flow(payer.pool_route.map(route => route[0])),
-      overdraft: used - from_allowance,
+      overdraft: @overdrafts[at],
     }
   })
 }

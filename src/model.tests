@@ -118,6 +118,30 @@ fn check_group(storage: Storage, upload: Upload, size: Int, group: Group) {
   }
 }
 
+// What an account would like from its pool, if it had this many bytes to pay for.
+fn wish(account: Account, bytes: Int) -> Int {
+  (bytes - account.allowance).clamp(0, account.pool_limit else plenty)
+}
+
+// What an account gets from its pool. The wishes stand in a queue, those for private files first.
+fn draw_of(storage: Storage, totals: Totals, who: Size) -> Int {
+  name = storage.accounts[who].pool else return 0
+  var left: Int = storage.pools[position(name)].size, drawn = 0
+  for is_private in [true, false] {
+    for at, account in storage.accounts {
+      if account.pool != name { continue }
+
+      for_private = wish(account, account.private)
+      for_all = wish(account, account.private + totals[at])
+      given = min(left, if is_private { for_private } else { for_all - for_private })
+      left -= given
+      if at == who { drawn += given }
+    }
+  }
+
+  drawn
+}
+
 // Checks that the charges add up, and are within every limit.
 fn check_charges(settled: Settlement) {
   var totals = [0; 4]
@@ -136,6 +160,7 @@ fn check_charges(settled: Settlement) {
     used = account.private + totals[at]
     expect usage.account == account.name and usage.sponsored == totals[at]
     expect usage.from_allowance == min(used, account.allowance)
+    expect usage.from_pool == draw_of(settled.storage, totals, at)
     expect usage.from_allowance + usage.from_pool + usage.overdraft == used
   }
 }
@@ -185,8 +210,10 @@ fn check_request(storage: Storage, batch: [Upload]) -> Int {
   expect without_charges(settled.storage) == without_charges(stored)
 
   // The refused uploads left no trace, and settling again moves nothing.
-  expect settle(storage, accepted).storage == settled.storage
-  expect settle(settled.storage, []).storage == settled.storage
+  for again in [settle(storage, accepted), settle(settled.storage, [])] {
+    expect again.storage == settled.storage and again.usage == settled.usage
+  }
+
   batch.size - accepted.size
 }
 

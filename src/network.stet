@@ -147,6 +147,22 @@ pub fn Network.pass(edit self, route: [Size], most: Amount = Int.max_value()) {
   for id in route { move(edit @links, edit @waiting, id, true, amount) }
 }
 
+// Brings as many bytes as it can back along a route, so that they wait at its start again.
+pub fn Network.take_back(edit self, route: [Size]) {
+  claim only_moved(old @links, old @waiting, @links, @waiting)
+
+  @is_drained = false
+  var amount: Amount = Int.max_value()
+  for id in route { amount = min(amount, @links[id].flow) }
+  for id in reverse route { move(edit @links, edit @waiting, id, false, amount) }
+}
+
+// Forgets the bytes that are still waiting. The links that brought them keep their flow.
+pub fn Network.write_off(edit self) {
+  for node in 1..@waiting.size { @waiting[node] = 0 }
+  @is_drained = true
+}
+
 // Sends as many of the waiting bytes to the sink as any rerouting allows.
 pub fn Network.drain(edit self) {
   claim only_moved(old @links, old @waiting, @links, @waiting)

@@ -40,6 +40,15 @@ test "a route is filled as far as its narrowest link allows" {
   expect network.flows() == [0, 11, 0, 0, 11]
 }
 
+test "bytes can be taken back along a route, and written off" {
+  var network = crossroads()
+  expect network.place(1, 3) is none and network.place(2, 4) is none
+  network.take_back([2, 3])
+  expect network.flows() == [3, 0, 0, 3, 0] and network.waiting == [3, 0, 4, 0, 0]
+  network.write_off()
+  expect network.flows() == [3, 0, 0, 3, 0] and network.waiting == [3, 0, 0, 0, 0]
+}
+
 const model_nodes = 6
 
 type Node = Int where 0 <= it < model_nodes

@@ -218,6 +218,26 @@ test "a pool that's too small pays for private files first" {
   expect settled.overdrafts() == [4, 0, 0]
 }
 
+// Ann and Bob have only a pool, which is too small for both of their folders.
+fn crowded(band: Folder) -> Storage {
+  Storage {
+    pools: [Pool { name: "family", size: 10 }],
+    accounts: [
+      Account { ..account("ann", 0), pool: "family" },
+      Account { ..account("bob", 0), pool: "family" },
+      account("cy", 0),
+    ],
+    folders: [band, folder("photos", 10, [("ann", 10, 0)])],
+  }
+}
+
+test "a pool that's too small serves its accounts in order, whichever folder comes first" {
+  settled = settle(crowded(folder("band", 10, [("bob", 10, each(0, 10))])), [])
+  expect settled.draws() == [10, 0, 0]
+  expect settled.overdrafts() == [0, 10, 0]
+  expect settle(settled.storage, []) == settled
+}
+
 test "a pool has to exist, once" {
   expect settle(Storage { ..family(), pools: [] }, []) fails Problem.unknown_pool("ann", "family")
   expect settle(
