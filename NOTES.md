@@ -31,9 +31,11 @@
 - An earlier charge stays unless its room is needed, or it's over a limit or an allowance. If a
   folder has shrunk, the members who are listed last are relieved first.
 - An overdraft stays with the account that was paying. Bytes that nobody was paying for go to the
-  first sponsor whose limits allow it. A pool that's too small pays for private files first, and
-  serves its accounts in the order that they're listed, whoever drew on it before. So the usage
-  follows from the charges alone, and settling an answer's storage again changes neither.
+  first sponsor whose limits allow it, if no shifting finds room for them. If sponsor limits leave
+  no such sponsor, charges shift to make one, and the overdraft may move with them.
+- A pool that's too small pays for private files first, and serves its accounts in the order that
+  they're listed, whoever drew on it before. So the usage follows from the charges alone, and
+  settling an answer's storage again changes neither.
 - An upload from an unknown account, to an unknown folder or from a non-member is refused by
   itself. A repeated name or upload id, or a storage that names an unknown account or pool, fails
   the whole request. Names are compared exactly.

@@ -117,13 +117,17 @@ fn Ledger.add_link(edit self, from: Size, to: Size, limit: Amount?, take barrier
 }
 
 fn Ledger.charge_stored_files(edit self) {
-  for at, payer in @payers { @network.supply(payer.node, @storage.accounts[at].private) }
-  for at, share in @shares { @network.supply(share.node, @storage.folders[at].size) }
+  @charge_what_fits(short_pools: Set())
 
-  // Private files come first, and then the charges that stood before.
-  @pay_for_private_files()
-  @restore_charges()
-  @charge_waiting_bytes()
+  // A sponsor who was charged because their pool had room may lose that room to an account that's
+  // listed earlier. So if a pool turns out to be too small, start again without counting on it.
+  short_pools = Set.of(@reserves.filter_map((_, pool) => if @network.is_congested(pool.node) {
+    pool.link
+  } else {
+    none
+  }))
+
+  if not short_pools.is_empty() { @charge_what_fits(short_pools) }
   if not @network.is_drained { @overdraw() }
 
   // An overdraft takes no further part, so no upload can add to it.
@@ -131,11 +135,29 @@ fn Ledger.charge_stored_files(edit self) {
   @network.write_off()
 }
 
+fn Ledger.charge_what_fits(edit self, short_pools: Set<Size>) {
+  @network.clear()
+  for at, payer in @payers { @network.supply(payer.node, @storage.accounts[at].private) }
+  for at, share in @shares { @network.supply(share.node, @storage.folders[at].size) }
+
+  // Private files come first, and then the charges that stood before.
+  @pay_for_private_files()
+  @restore_charges()
+
+  // Nothing is shifted until all that can be paid for without shifting has been.
+  @pay_directly()
+  for at in 0..@shares.size { @sponsor_directly(at, short_pools) }
+  for at in 0..@shares.size { @hand_to_sponsors(at) }
+  @network.drain()
+}
+
 // Stored files are never dropped, so the bytes that there's no room for go to a sponsor anyway.
 // They're left waiting at the accounts that are over quota.
 fn Ledger.overdraw(edit self) {
   for payer in @payers { @network.set_capacity(payer.allowance_link, unlimited) }
-  @charge_waiting_bytes()
+  @pay_directly()
+  for at in 0..@shares.size { @sponsor_directly(at, short_pools: Set()) }
+  @network.drain()
   for at, share in @shares {
     bytes = @network.waiting[share.node]
     if bytes > 0 { fail Problem.unsponsored(@storage.folders[at].name, bytes) }
@@ -174,14 +196,6 @@ fn Ledger.restore_charges(edit self) {
   }
 }
 
-// Nothing is shifted until all that can be paid for without shifting has been.
-fn Ledger.charge_waiting_bytes(edit self) {
-  @pay_directly()
-  for at in 0..@shares.size { @sponsor_directly(at) }
-  for at in 0..@shares.size { @hand_to_sponsors(at) }
-  @network.drain()
-}
-
 // Passes the bytes that wait at a folder to its sponsors, whether they have room or not. A search
 // takes only one source through each account, so it would otherwise be run for each of an
 // account's folders in turn.
@@ -200,7 +214,7 @@ fn Ledger.pay_directly(edit self) {
 }
 
 // Pays for the bytes that wait at a folder, from its sponsors' allowances and then their pools.
-fn Ledger.sponsor_directly(edit self, at: Size) {
+fn Ledger.sponsor_directly(edit self, at: Size, short_pools: Set<Size>) {
   if @network.waiting[@shares[at].node] == 0 { return }
 
   for from_pool in [false, true] {
@@ -209,7 +223,7 @@ fn Ledger.sponsor_directly(edit self, at: Size) {
       payer = @payer(name)
       if not from_pool {
         @network.pass([link, payer.sponsor_link, payer.allowance_link])
-      } else if payer.pool_route is some(route) {
+      } else if payer.pool_route is some(route) and not short_pools.has(route[1]) {
         @network.pass([link, payer.sponsor_link, route[0], route[1]])
       }
     }

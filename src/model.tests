@@ -275,3 +275,73 @@ test "the random requests have plenty of both answers" {
   for seed in 0..500 { refused += check_seed(u64(seed)) }
   expect 500 <= refused <= 1500
 }
+
+// What each account would sponsor if the earlier charges stood, and the other bytes went to the
+// first members whose limits allow it.
+fn first_in_line(storage: Storage) -> Totals {
+  var totals = [0; 4]
+  for folder in storage.folders {
+    var left: Int = folder.size, charges = List.filled(folder.members.size, 0)
+    for is_earlier in [true, false] {
+      for at, member in folder.members {
+        most = if is_earlier { min(member.charged, member.limit) } else { member.limit }
+        taken = min(left, most - charges[at])
+        charges[at] += taken
+        totals[position(member.account)] += taken
+        left -= taken
+      }
+    }
+  }
+
+  totals
+}
+
+// Takes away some of each allowance and pool, so that there's often an overdraft.
+fn after_lapses(edit rng: random.Rng, take storage: Storage) -> Storage {
+  for edit pool in storage.pools { pool.size = draw(edit rng, pool.size) }
+  for edit account in storage.accounts { account.allowance = draw(edit rng, account.allowance / 2) }
+  storage
+}
+
+fn check_carriers(seed: u64) {
+  var rng = random.new(seed)
+  var storage = after_lapses(edit rng, random_storage(edit rng))
+  if rng.below(2) == 0 { storage = without_charges(storage) }
+
+  // With a sponsor limit, who's first in line would depend on the other folders.
+  for edit account in storage.accounts { account.sponsor_limit = none }
+  if least_overdraft(storage) is none { return }
+
+  settled = settle(storage, [])
+  check_charges(settled)
+  totals = first_in_line(storage)
+  for at, account in storage.accounts {
+    expect settled.usage[at].overdraft <= max(0, account.private - account.allowance) + totals[at]
+  }
+}
+
+test "an overdraft is only for bytes that the account was paying for, or was first in line for" {
+  set_time_limit(120s)
+  for seed in 0..3000 { check_carriers(u64(seed)) }
+}
+
+fn check_lapse(seed: u64) {
+  var rng = random.new(seed)
+  paid = settle(random_storage(edit rng), []) catch :unsponsored(_, _) { return }
+  storage = after_lapses(edit rng, paid.storage)
+  settled = settle(storage, [])
+  check_charges(settled)
+
+  totals = first_in_line(storage)
+  for at, account in storage.accounts {
+    over = max(0, account.private + totals[at] - account.allowance)
+    expect settled.usage[at].overdraft <= over - draw_of(storage, totals, at)
+  }
+
+  if overdraft(storage, totals) == least_overdraft(storage) { expect settled.storage == storage }
+}
+
+test "when plans lapse, charges only move if that helps, and nobody ends up further over" {
+  set_time_limit(120s)
+  for seed in 0..3000 { check_lapse(u64(seed)) }
+}

@@ -128,6 +128,13 @@ pub fn Network.set_capacity(edit self, id: Size, capacity: Amount) {
   @links[id].capacity = capacity
 }
 
+// Takes all the bytes out, and keeps the nodes and links.
+pub fn Network.clear(edit self) {
+  for edit link in @links { link.flow = 0 }
+  @waiting = List.filled(@waiting.size, 0)
+  @is_drained = true
+}
+
 // Adds bytes at a node, where they wait to be sent on.
 pub fn Network.supply(edit self, node: Size, amount: Amount) {
   require sink < node < @node_count()
@@ -176,6 +183,12 @@ pub fn Network.drain(edit self) {
   }
 
   @drain_from(edit sources, edit earlier_flows)
+}
+
+// Whether the bytes that `drain` has just left waiting could be shifted to this node. If so, it has
+// no way to the sink either.
+pub fn Network.is_congested(self, node: Size) -> Bool {
+  not @is_drained and @search.has_reached(node)
 }
 
 // Sends `amount` more bytes from `source` to the sink. If they can't all get there, it changes

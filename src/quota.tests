@@ -238,6 +238,12 @@ test "a pool that's too small serves its accounts in order, whichever folder com
   expect settle(settled.storage, []) == settled
 }
 
+test "a later sponsor isn't charged on the strength of a pool that has nothing left for them" {
+  settled = settle(crowded(folder("band", 10, [("cy", 10, 0), ("bob", 10, 0)])), [])
+  expect charges(settled.storage) == [[10, 0], [10]]
+  expect settled.overdrafts() == [0, 0, 10]
+}
+
 test "a pool has to exist, once" {
   expect settle(Storage { ..family(), pools: [] }, []) fails Problem.unknown_pool("ann", "family")
   expect settle(
