@@ -1,5 +1,5 @@
 import ./samples { account, folder, upload }
-import ./storage { Account }
+import ./storage { Pool }
 
 test "a byte that's charged twice, not at all or without consent is caught" {
   expect is_sponsored(folder("f", 5, [("ann", 3, 3), ("bob", 9, 2)]))
@@ -15,6 +15,22 @@ test "a sponsor limit is checked across folders" {
   }
 
   expect keeps_sponsor_limits(storage) == (limit == 6)
+}
+
+test "the usage that's due keeps to allowances, pool limits and the pool's size, in order" {
+  storage = Storage {
+    pools: [Pool { name: "team", size: 10 }],
+    accounts: [
+      Account { ..account("ann", 2, private: 1), pool: "team", pool_limit: 3 },
+      Account { ..account("bob", 0), pool: "team" },
+      Account { ..account("cy", 1, private: 5), pool: "team" },
+      account("di", 9, private: 1),
+    ],
+    folders: [folder("f", 16, [("cy", 9, 1), ("bob", 9, 7), ("ann", 9, 6), ("di", 9, 2)])],
+  }
+
+  expect usage_due(storage).map(due => [due.from_allowance, due.from_pool, due.overdraft])
+    == [[2, 3, 2], [0, 3, 4], [1, 4, 1], [3, 0, 0]]
 }
 
 fn holding(private: Size, shared: Size) -> Storage {

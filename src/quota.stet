@@ -56,5 +56,8 @@ pub fn settle(storage: Storage, batch: [Upload]) -> Settlement {
   if not audit.keeps_sponsor_limits(after) { panic("an account sponsors more than it agreed to") }
   if not audit.keeps_files(storage, accepted, after) { panic("the files don't add up") }
 
-  Settlement { decisions, groups: ledger.groups, storage: after, usage: ledger.usage() }
+  usage = ledger.usage()
+  if usage != audit.usage_due(after) { panic("the usage doesn't follow from the charges") }
+
+  Settlement { decisions, groups: ledger.groups, storage: after, usage }
 }
