@@ -1,21 +1,26 @@
 // Compares `settle` with a model that knows nothing of flows. It tries every way to split each
-// folder among its members.
+// folder among its members. In larger worlds, plain_flow.tests stands in for that.
 import random
+import ./plain_flow
 import ./quota { Settlement, settle }
 import ./storage { Account, Amount, Folder, Member, Pool, Problem, Storage }
 import ./uploads { Group, Limit, Upload }
 
-const names: List<Text> = ["a", "b", "c", "d"]
+// How many accounts a world has, and as many folders and uploads. Its amounts are a few units each.
+data Scale { count: Size, unit: Amount }
+
+const tiny = Scale { count: 4, unit: 1 }
 
 // More than any of these worlds can hold.
-const plenty = 1000
+const plenty = 1 << 62
 
 // What each account sponsors.
-type Totals = [Int; 4]
+type Totals = List<Int>
 
-fn position(name: Str) -> Size {
-  names.find_where(each => each == name) else panic("it's in names")
-}
+// Each pool, account and folder is named after its position.
+fn position(name: Str) -> Size { name.to_int() else panic("it's a number") }
+
+fn nothing_sponsored(storage: Storage) -> Totals { List.filled(storage.accounts.size, 0) }
 
 // Adds every outcome of splitting `bytes` among these members, within their limits.
 fn add_splits(members: [Member], bytes: Int, totals: Totals, edit outcomes: Set<Totals>) {
@@ -48,8 +53,10 @@ fn overdraft(storage: Storage, totals: Totals) -> Int? {
 
 // The best that any permitted charges can do, or none if there aren't any.
 fn least_overdraft(storage: Storage) -> Int? {
+  if storage.accounts.size > tiny.count { return plain_flow.least_overdraft(storage) }
+
   var outcomes = Set<Totals>()
-  outcomes.add([0; 4])
+  outcomes.add(nothing_sponsored(storage))
   for folder in storage.folders {
     var next = Set<Totals>()
     for totals in outcomes { add_splits(folder.members, folder.size, totals, edit next) }
@@ -144,7 +151,7 @@ fn draw_of(storage: Storage, totals: Totals, who: Size) -> Int {
 
 // Checks that the charges add up, and are within every limit.
 fn check_charges(settled: Settlement) {
-  var totals = [0; 4]
+  var totals = nothing_sponsored(settled.storage)
   for folder in settled.storage.folders {
     expect folder.members.sum(member => member.charged) == folder.size
     for member in folder.members {
@@ -217,21 +224,26 @@ fn check_request(storage: Storage, batch: [Upload]) -> Int {
   batch.size - accepted.size
 }
 
-fn draw(edit rng: random.Rng, most: Size) -> Amount { rng.below(most + 1) }
-
-fn sometimes(edit rng: random.Rng, most: Size) -> Amount? {
-  if rng.below(4) == 0 { draw(edit rng, most) } else { none }
+// Up to `most` units. It's usually a whole number of them, so that there are ties and exact fits.
+fn draw(edit rng: random.Rng, scale: Scale, most: Size) -> Amount {
+  whole = rng.below(most + 1) * scale.unit
+  if scale.unit > 1 and rng.below(4) == 0 { whole + rng.below(scale.unit) } else { whole }
 }
 
-fn random_storage(edit rng: random.Rng) -> Storage {
-  pools = names[..2].map(name => Pool { name, size: draw(edit rng, 4) })
+fn sometimes(edit rng: random.Rng, scale: Scale, most: Size) -> Amount? {
+  if rng.below(4) == 0 { draw(edit rng, scale, most) } else { none }
+}
+
+fn random_storage(edit rng: random.Rng, scale: Scale) -> Storage {
+  names = List.filled_by(scale.count, at => "{at}")
+  pools = names[..scale.count.isqrt()].map(name => Pool { name, size: draw(edit rng, scale, 4) })
   accounts = names.map(name => Account {
     name,
-    allowance: draw(edit rng, 6),
-    private: draw(edit rng, 2),
-    sponsor_limit: sometimes(edit rng, 5),
-    pool: if rng.below(2) == 0 { names[rng.below(2)] } else { none },
-    pool_limit: sometimes(edit rng, 2),
+    allowance: draw(edit rng, scale, 6),
+    private: draw(edit rng, scale, 2),
+    sponsor_limit: sometimes(edit rng, scale, 5),
+    pool: if rng.below(2) == 0 { names[rng.below(pools.size)] } else { none },
+    pool_limit: sometimes(edit rng, scale, 2),
   })
 
   folders = names.map(name => {
@@ -239,32 +251,32 @@ fn random_storage(edit rng: random.Rng) -> Storage {
     rng.shuffle(edit people)
     members = people[..2 + Int(rng.below(4) == 0)].map(account => Member {
       account,
-      limit: sometimes(edit rng, 3) else plenty,
-      charged: draw(edit rng, 3),
+      limit: sometimes(edit rng, scale, 3) else plenty,
+      charged: draw(edit rng, scale, 3),
     })
 
-    Folder { name, size: draw(edit rng, 3), members }
+    Folder { name, size: draw(edit rng, scale, 3), members }
   })
 
   Storage { pools, accounts, folders }
 }
 
-fn random_batch(edit rng: random.Rng, storage: Storage) -> List<Upload> {
-  List.filled_by(4, at => {
-    folder = storage.folders[rng.below(4)]
+fn random_batch(edit rng: random.Rng, scale: Scale, storage: Storage) -> List<Upload> {
+  List.filled_by(scale.count, at => {
+    folder = storage.folders[rng.below(scale.count)]
     Upload {
       id: "{at}",
       account: folder.members[rng.below(2)].account,
       folder: if rng.below(3) > 0 { folder.name } else { none },
-      size: draw(edit rng, 5),
+      size: draw(edit rng, scale, 5),
     }
   })
 }
 
-fn check_seed(seed: u64) -> Int {
+fn check_seed(seed: u64, scale: Scale = tiny) -> Int {
   var rng = random.new(seed)
-  storage = random_storage(edit rng)
-  check_request(storage, random_batch(edit rng, storage))
+  storage = random_storage(edit rng, scale)
+  check_request(storage, random_batch(edit rng, scale, storage))
 }
 
 test "every answer agrees with trying all the ways to charge" (seed: u64) { _ = check_seed(seed) }
@@ -276,10 +288,24 @@ test "the random requests have plenty of both answers" {
   expect 500 <= refused <= 1500
 }
 
+test "the plain flow agrees with trying all the ways to charge" (seed: u64) {
+  var rng = random.new(seed)
+  storage = random_storage(edit rng, tiny)
+  expect plain_flow.least_overdraft(storage) == least_overdraft(storage)
+}
+
+test "larger worlds agree with the plain flow, from bytes to petabytes" {
+  set_time_limit(120s)
+  scale = Scale { count: each(7, 16), unit: each(1, 5_000_000_000, 1 << 54) }
+  var refused = 0
+  for seed in 0..8 { refused += check_seed(u64(seed), scale) }
+  expect scale.count <= refused <= 6 * scale.count
+}
+
 // What each account would sponsor if the earlier charges stood, and the other bytes went to the
 // first members whose limits allow it.
 fn first_in_line(storage: Storage) -> Totals {
-  var totals = [0; 4]
+  var totals = nothing_sponsored(storage)
   for folder in storage.folders {
     var left: Int = folder.size, charges = List.filled(folder.members.size, 0)
     for is_earlier in [true, false] {
@@ -298,14 +324,14 @@ fn first_in_line(storage: Storage) -> Totals {
 
 // Takes away some of each allowance and pool, so that there's often an overdraft.
 fn after_lapses(edit rng: random.Rng, take storage: Storage) -> Storage {
-  for edit pool in storage.pools { pool.size = draw(edit rng, pool.size) }
-  for edit account in storage.accounts { account.allowance = draw(edit rng, account.allowance / 2) }
+  for edit pool in storage.pools { pool.size = rng.below(pool.size + 1) }
+  for edit account in storage.accounts { account.allowance = rng.below(account.allowance / 2 + 1) }
   storage
 }
 
-fn check_carriers(seed: u64) {
+fn check_carriers(seed: u64, scale: Scale) {
   var rng = random.new(seed)
-  var storage = after_lapses(edit rng, random_storage(edit rng))
+  var storage = after_lapses(edit rng, random_storage(edit rng, scale))
   if rng.below(2) == 0 { storage = without_charges(storage) }
 
   // With a sponsor limit, who's first in line would depend on the other folders.
@@ -322,12 +348,15 @@ fn check_carriers(seed: u64) {
 
 test "an overdraft is only for bytes that the account was paying for, or was first in line for" {
   set_time_limit(120s)
-  for seed in 0..3000 { check_carriers(u64(seed)) }
+  for seed in 0..3000 { check_carriers(u64(seed), tiny) }
+  for seed in 0..200 {
+    check_carriers(u64(seed), Scale { count: 12, unit: 5_000_000_000 })
+  }
 }
 
-fn check_lapse(seed: u64) {
+fn check_lapse(seed: u64, scale: Scale) {
   var rng = random.new(seed)
-  paid = settle(random_storage(edit rng), []) catch :unsponsored(_, _) { return }
+  paid = settle(random_storage(edit rng, scale), []) catch :unsponsored(_, _) { return }
   storage = after_lapses(edit rng, paid.storage)
   settled = settle(storage, [])
   check_charges(settled)
@@ -343,5 +372,8 @@ fn check_lapse(seed: u64) {
 
 test "when plans lapse, charges only move if that helps, and nobody ends up further over" {
   set_time_limit(120s)
-  for seed in 0..3000 { check_lapse(u64(seed)) }
+  for seed in 0..3000 { check_lapse(u64(seed), tiny) }
+  for seed in 0..200 {
+    check_lapse(u64(seed), Scale { count: 12, unit: 5_000_000_000 })
+  }
 }
