@@ -1,13 +1,15 @@
 #!/usr/bin/env python3
 # Runs large requests of several shapes through the built program, $PROGRAM, and checks that each
-# answer adds up. An argument sets the number of accounts.
+# answer keeps every limit, and that each refusal was needed. An argument sets the number of
+# accounts.
 import json
 import os
 import random
 import subprocess
 import sys
 import time
-from collections import Counter
+from collections import Counter, defaultdict
+from functools import cache
 
 GB = 10**9
 COUNT = int(sys.argv[1]) if len(sys.argv) > 1 else 20_000
@@ -64,6 +66,31 @@ def teams():
     return pools, accounts, folders, uploads_to(folders, COUNT, 2 * GB)
 
 
+def limited():
+    """Teams of 50 with every kind of limit, private uploads, and some pools that have lapsed."""
+    pools = [{"name": f"p{n}", "size": (90 if n % 10 else 5) * GB} for n in range(COUNT // 50)]
+    accounts = [account(n, GB, private=rng.randrange(GB), pool=f"p{n // 50}") for n in range(COUNT)]
+    for each in accounts:
+        if rng.random() < 0.3:
+            each["pool_limit"] = rng.randrange(2 * GB)
+    for each in accounts[1::2]:
+        each["sponsor_limit"] = rng.randrange(2 * GB)
+
+    # The last member has no sponsor limit and covers the folder, so the request has an answer.
+    folders = []
+    for n in range(COUNT):
+        members = rng.sample(range(1, 50, 2), 2) + [rng.randrange(0, 50, 2)]
+        made = folder(n, rng.randrange(3 * GB), [n // 50 * 50 + k for k in members])
+        for member, least in zip(made["members"], (0, 0, made["size"])):
+            member["limit"] = least + rng.choice((0, rng.randrange(2 * GB)))
+        folders.append(made)
+
+    batch = uploads_to(folders, COUNT, 2 * GB)
+    for upload in batch[::4]:
+        del upload["folder"]
+    return pools, accounts, folders, batch
+
+
 def chain():
     """Each account has one byte free, and an upload at one end needs them all."""
     accounts = [account(n, GB + 1) for n in range(COUNT)]
@@ -87,7 +114,7 @@ def owner():
     return [], accounts, shared + [folder(COUNT + n, GB, [0]) for n in range(1, COUNT)], []
 
 
-def check(request, answer):
+def check_charges(request, answer):
     """Checks the charges against the request, and returns how many uploads were accepted."""
     decided = zip(request["uploads"], answer["decisions"], strict=True)
     accepted = [upload for upload, decision in decided if decision["verdict"] == "accepted"]
@@ -98,31 +125,104 @@ def check(request, answer):
     stored = request["storage"]
     for before, after in zip(stored["folders"], answer["storage"]["folders"], strict=True):
         assert sum(m["charged"] for m in after["members"]) == before["size"] + added[before["name"]]
-        for member in after["members"]:
+        for agreed, member in zip(before["members"], after["members"], strict=True):
+            assert member["account"] == agreed["account"] and member["charged"] <= agreed["limit"]
             used[member["account"]] += member["charged"]
 
     for before, usage in zip(stored["accounts"], answer["usage"], strict=True):
         total = before.get("private", 0) + added[before["name"]] + used[before["name"]]
+        assert usage["sponsored"] == used[before["name"]] <= before.get("sponsor_limit", total)
         assert usage["from_allowance"] == min(total, before["allowance"])
+        assert usage["from_pool"] <= before.get("pool_limit", total)
         assert usage["from_allowance"] + usage["from_pool"] + usage["overdraft"] == total
         drawn[before.get("pool")] += usage["from_pool"]
 
-    assert all(drawn[pool["name"]] <= pool["size"] for pool in stored["pools"])
+    assert drawn[None] == 0 and all(drawn[pool["name"]] <= pool["size"] for pool in stored["pools"])
     return len(accepted)
 
 
-for shape in friends, overfull, teams, chain, hub, owner:
-    pools, accounts, folders, batch = shape()
-    storage = {"pools": pools, "accounts": accounts, "folders": folders}
-    request = {"storage": storage, "uploads": batch}
+def check_refusals(request, answer):
+    """Each refusal's group has to show, by plain counting, that its bytes were missing: what only
+    the group can pay for is that much more than it has room for."""
+    stored = request["storage"]
+    pools, accounts, folders = (
+        {each["name"]: each for each in stored[kind]} for kind in ("pools", "accounts", "folders")
+    )
+    overdrafts = {usage["account"]: usage["overdraft"] for usage in answer["usage"]}
+    sizes = {name: each.get("private", 0) for name, each in accounts.items()}
+    sizes |= {name: each["size"] for name, each in folders.items()}
+    folders_of = defaultdict(list)
+    for name, each in folders.items():
+        for member in each["members"]:
+            folders_of[member["account"]].append(name)
+
+    @cache
+    def measure(at):
+        """The group's room, its sponsors, and how much of each place's files others can pay for."""
+        group = answer["groups"][at]
+        room = sum(pools[name]["size"] for name in group["full_pools"])
+        sponsors = set(group["full_accounts"])
+        for name in group["full_accounts"]:
+            account = accounts[name]
+            room += account["allowance"] + overdrafts[name]
+            if "pool" in account and account["pool"] not in group["full_pools"]:
+                assert {"pool_limit": name} in group["limits"]
+                room += account["pool_limit"]
+        for limit in group["limits"]:
+            if "sponsor_limit" in limit:
+                sponsors.add(limit["sponsor_limit"])
+                room += accounts[limit["sponsor_limit"]]["sponsor_limit"]
+
+        ways_out = {name: way_out(name, sponsors) for who in sponsors for name in folders_of[who]}
+        return room, sponsors, ways_out | dict.fromkeys(group["full_accounts"], 0)
+
+    def way_out(name, sponsors):
+        return sum(m["limit"] for m in folders[name]["members"] if m["account"] not in sponsors)
+
+    decided = zip(request["uploads"], answer["decisions"])
+    for upload, decision in sorted(decided, key=lambda pair: "folder" in pair[0]):
+        place = upload.get("folder", upload["account"])
+        sizes[place] += upload["size"]
+        if decision["verdict"] == "accepted":
+            continue
+
+        shortage = decision["verdict"]["no_space"]
+        room, sponsors, ways_out = measure(shortage["group"])
+        if place not in ways_out:
+            ways_out = ways_out | {place: way_out(place, sponsors)}
+        trapped = sum(max(0, sizes[name] - out) for name, out in ways_out.items())
+        assert trapped - room == shortage["short_by"] > 0, upload
+        sizes[place] -= upload["size"]
+
+
+def settle(request):
+    """Returns the answer, and how many seconds it took."""
     text = json.dumps(request).encode()
     start = time.monotonic()
     output = subprocess.check_output([os.environ["PROGRAM"], "--json"], input=text)
     seconds = time.monotonic() - start
-    answer = json.loads(output)
-    accepted = check(request, answer)
+    return json.loads(output), seconds
+
+
+for shape in friends, overfull, teams, limited, chain, hub, owner:
+    pools, accounts, folders, batch = shape()
+    storage = {"pools": pools, "accounts": accounts, "folders": folders}
+    request = {"storage": storage, "uploads": batch}
+    answer, seconds = settle(request)
+    accepted = check_charges(request, answer)
     print(f"{shape.__name__}: {accepted} of {len(batch)} accepted in {seconds:.1f} s", flush=True)
-    assert any(usage["overdraft"] for usage in answer["usage"]) == (shape is overfull)
+    check_refusals(request, answer)
+
+    overdrafts = [usage["overdraft"] for usage in answer["usage"]]
+    assert any(overdrafts) == (shape in (overfull, limited))
+    if any(overdrafts):
+        before, _ = settle({"storage": storage})
+        assert overdrafts == [usage["overdraft"] for usage in before["usage"]]
+        again, _ = settle({"storage": answer["storage"]})
+        assert (again["storage"], again["usage"]) == (answer["storage"], answer["usage"])
+    if shape is limited:
+        kinds = {kind for group in answer["groups"] for limit in group["limits"] for kind in limit}
+        assert kinds == {"member_limit", "sponsor_limit", "pool_limit"}
     if shape is chain:
         verdicts = [decision["verdict"] for decision in answer["decisions"]]
         assert verdicts == [{"no_space": {"short_by": 1, "group": 0}}, "accepted"]
