@@ -6,9 +6,12 @@
 //
 // Shared bytes enter at their folder, and private ones at their account. A member's charge is the
 // flow on the link from the folder, so every flow is a permitted way to charge, and vice versa.
+part layout_terms
+
 import ./directory { Directory }
-import ./network { Network, sink }
-import ./storage { Account, Amount, Folder, Storage }
+import ./network { Link, Network, sink }
+import ./rules
+import ./storage { Amount, Member, Storage }
 
 // No flow exceeds the size of all the files, which fits in an Int.
 pub const unlimited = Int.max_value()
@@ -47,22 +50,35 @@ pub type Layout {
   pub readonly payers: List<Payer>,
   pub readonly shares: List<Share>,
 }
+  claim @directory.describes(@storage)
+  claim @payers.size == @storage.accounts.size, @shares.size == @storage.folders.size
+  claim every at, payer in @payers { payer.is_for(@storage, at, @barriers) }
+  claim every at, share in @shares { share.is_for(@storage, at, @barriers) }
+  claim are_listed(@barriers, @storage.pools.size, @payers, @shares)
 
 // After the sink's node come one for each pool, two for each account and one for each folder.
 pub fn pool_node(at: Size) -> Size { 1 + at }
 
 pub fn Layout.new(storage: Storage) -> Layout {
+  claim succeeds == rules.has_good_names(storage)
+  claim if succeeds { result.storage == storage }
+
   directory = Directory.new(storage)
   var barriers = List.filled_by(storage.pools.size, at => Barrier.pool(at))
   var payers = List<Payer>(), shares = List<Share>()
-  for at, account in storage.accounts {
-    node = 1 + storage.pools.size + 2 * at
-    payers.push(add_payer(edit barriers, directory, account, at, node))
+  for at in 0..storage.accounts.size {
+    invariant payers.size == at, are_listed(barriers, storage.pools.size, payers, shares)
+    invariant every done, payer in payers { payer.is_for(storage, done, barriers) }
+
+    payers.push(add_payer(edit barriers, storage, directory, at))
   }
 
-  for at, folder in storage.folders {
-    node = 1 + storage.pools.size + 2 * payers.size + at
-    shares.push(Share { node, seats: add_seats(edit barriers, directory, folder, at) })
+  for at in 0..storage.folders.size {
+    invariant shares.size == at, are_listed(barriers, storage.pools.size, payers, shares)
+    invariant every done, payer in payers { payer.is_for(storage, done, barriers) }
+    invariant every done, share in shares { share.is_for(storage, done, barriers) }
+
+    shares.push(add_share(edit barriers, storage, directory, at))
   }
 
   Layout { storage, directory, barriers, payers, shares }
@@ -70,14 +86,20 @@ pub fn Layout.new(storage: Storage) -> Layout {
 
 fn add_payer(
   edit barriers: List<Barrier>,
+  storage: Storage,
   directory: Directory,
-  account: Account,
   at: Size,
-  node: Size,
 ) -> Payer {
+  proved require directory.describes(storage)
+  claim (old barriers).is_prefix_of(barriers), result.is_for(storage, at, barriers)
+  claim every id in (old barriers).size..barriers.size {
+    id == result.sponsor_link or id == result.allowance_link or result.pool_link() == id
+  }
+
+  node = 1 + storage.pools.size + 2 * at
   sponsor_link = add_barrier(edit barriers, :sponsor_limit(at))
   allowance_link = add_barrier(edit barriers, :allowance(at))
-  pool_route: [Size; 2]? = if account.pool is some(pool) {
+  pool_route: [Size; 2]? = if storage.accounts[at].pool is some(pool) {
     [add_barrier(edit barriers, :pool_limit(at)), directory.pools[pool]]
   } else {
     none
@@ -86,24 +108,29 @@ fn add_payer(
   Payer { node, sponsor_node: node + 1, sponsor_link, allowance_link, pool_route }
 }
 
-fn add_seats(
+fn add_share(
   edit barriers: List<Barrier>,
+  storage: Storage,
   directory: Directory,
-  folder: Folder,
-  folder_at: Size,
-) -> List<Seat> {
-  var seats = List<Seat>()
-  for at, member in folder.members {
-    link: Size? = if member.limit > 0 {
-      add_barrier(edit barriers, :member_limit(folder_at, at))
-    } else {
-      none
-    }
+  at: Size,
+) -> Share {
+  proved require directory.describes(storage)
+  claim (old barriers).is_prefix_of(barriers), result.is_for(storage, at, barriers)
+  claim are_seated(barriers, (old barriers).size, at, result.seats)
 
+  members = storage.folders[at].members
+  var seats = List<Seat>()
+  for member_at, member in members {
+    invariant seats.size == member_at, (old barriers).is_prefix_of(barriers)
+    invariant every done, seat in seats { seat.is_for(storage, members[done], at, done, barriers) }
+    invariant are_seated(barriers, (old barriers).size, at, seats)
+
+    barrier = Barrier.member_limit(at, member_at)
+    link: Size? = if member.limit > 0 { add_barrier(edit barriers, barrier) } else { none }
     seats.push(Seat { payer: directory.accounts[member.account], link })
   }
 
-  seats
+  Share { node: 1 + storage.pools.size + 2 * storage.accounts.size + at, seats }
 }
 
 fn add_barrier(edit barriers: List<Barrier>, barrier: Barrier) -> Size {
@@ -113,9 +140,25 @@ fn add_barrier(edit barriers: List<Barrier>, barrier: Barrier) -> Size {
 
 // The network that this layout describes, with no bytes in it.
 pub fn Layout.empty_network(self) -> Network {
+  claim @has_links(result.links), @has_allowances(result.links)
+  claim result.waiting.size == @node_count(), result.is_empty()
+
   var network = Network.new()
-  for _ in 0..@storage.pools.size + 2 * @payers.size + @shares.size { _ = network.add_node() }
-  for barrier in @barriers {
+  for added in 0..@storage.pools.size + 2 * @payers.size + @shares.size {
+    invariant network.waiting.size == 1 + added, network.links.size == 0, network.is_empty()
+
+    _ = network.add_node()
+  }
+
+  for at, barrier in @barriers {
+    invariant network.waiting.size == @node_count(), network.links.size == at, network.is_empty()
+    invariant every id, link in network.links {
+      @is_link_for(@barriers[id], link)
+        and if @barriers[id] is :allowance(who) {
+          link.capacity == @storage.accounts[who].allowance
+        }
+    }
+
     (from, to) = @ends(barrier)
     _ = network.add_link(from, to, @capacity(barrier))
   }

@@ -88,6 +88,10 @@ pub spec fn Network.is_routing(self, links: [Link], source: Int, amount: Int) ->
   }
 }
 
+pub spec fn Network.is_empty(self) -> Bool {
+  (every link in @links { link.flow == 0 }) and every bytes in @waiting { bytes == 0 }
+}
+
 // Why some bytes can't be placed.
 pub data Blockage {
   // How many of them there's no room for.
