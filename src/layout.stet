@@ -6,12 +6,12 @@
 //
 // Shared bytes enter at their folder, and private ones at their account. A member's charge is the
 // flow on the link from the folder, so every flow is a permitted way to charge, and vice versa.
-part layout_terms
+part layout_terms, layout_sums, layout_flows
 
 import ./directory { Directory }
-import ./network { Link, Network, sink }
+import ./network { Link, Network, outflow, sink }
 import ./rules
-import ./storage { Amount, Member, Storage }
+import ./storage { Amount, Member, Storage, Usage }
 
 // No flow exceeds the size of all the files, which fits in an Int.
 pub const unlimited = Int.max_value()

@@ -112,3 +112,44 @@ pub spec fn Layout.has_allowances(self, links: [Link]) -> Bool {
     links[payer.allowance_link].capacity == @storage.accounts[at].allowance
   }
 }
+
+// A link that isn't there carries nothing.
+pub spec fn flow(links: [Link], link: Size?) -> Int {
+  if link is some(id) and id < links.size { links[id].flow } else { 0 }
+}
+
+// Whether the flows are the charges of a storage that has this layout's terms, and what its
+// accounts sponsor and draw.
+pub spec fn Layout.reads_as(self, links: [Link], storage: Storage, usage: [Usage]) -> Bool {
+  rules.same_terms(@storage, storage)
+    and usage.size == @payers.size
+    and (every at, share in @shares { share.reads_as(links, storage.folders[at].members) })
+    and every at, payer in @payers {
+      usage[at].sponsored == flow(links, payer.sponsor_link)
+        and usage[at].from_pool == flow(links, payer.pool_link())
+    }
+}
+
+pub spec fn Share.reads_as(self, links: [Link], members: [Member]) -> Bool {
+  members.size == @seats.size
+    and every at, seat in @seats { members[at].charged == flow(links, seat.link) }
+}
+
+// Whether the flows take files of these sizes to the sink, apart from each account's overdraft.
+pub spec fn Layout.carries(
+  self,
+  links: [Link],
+  private_sizes: [Amount],
+  folder_sizes: [Amount],
+  overdrafts: [Amount],
+) -> Bool {
+  private_sizes.size == @payers.size
+    and overdrafts.size == @payers.size
+    and folder_sizes.size == @shares.size
+    and (every node in 1..1 + @storage.pools.size { outflow(links, node) == 0 })
+    and (every at, payer in @payers {
+      outflow(links, payer.node) == private_sizes[at] - overdrafts[at]
+        and outflow(links, payer.sponsor_node) == 0
+    })
+    and every at, share in @shares { outflow(links, share.node) == folder_sizes[at] }
+}

@@ -1,6 +1,6 @@
 // The rules in NOTES.md, as terms for claims. They know nothing of flows, and none of this is
 // built.
-import ./storage { Account, Folder, Pool, Storage }
+import ./storage { Account, Folder, Member, Pool, Storage, Usage }
 
 pub spec fn has_repeats(names: [Text]) -> Bool {
   any later in 0..names.size {
@@ -30,4 +30,63 @@ pub spec fn has_good_accounts(accounts: [Account], pools: [Pool]) -> Bool {
 pub spec fn has_good_members(folder: Folder, accounts: [Account]) -> Bool {
   not has_repeats(member_names(folder))
     and every member in folder.members { account_names(accounts).has(member.account) }
+}
+
+// Whether two storages have the same people, folders and limits, whatever their files and charges.
+pub spec fn same_terms(a: Storage, b: Storage) -> Bool {
+  a.pools == b.pools
+    and a.accounts.size == b.accounts.size
+    and a.folders.size == b.folders.size
+    and (every at, account in a.accounts {
+      b.accounts[at] == Account { ..account, private: b.accounts[at].private }
+    })
+    and every at, folder in a.folders { same_members(folder, b.folders[at]) }
+}
+
+pub spec fn same_members(a: Folder, b: Folder) -> Bool {
+  a.name == b.name and a.members.size == b.members.size and every at, member in a.members {
+    b.members[at].account == member.account and b.members[at].limit == member.limit
+  }
+}
+
+// What an account pays for in one folder, and in all of them.
+pub spec fn charge_of(members: [Member], account: Text) -> Int {
+  members.sum(member => if member.account == account { member.charged } else { 0 })
+}
+
+pub spec fn sponsored(folders: [Folder], account: Text) -> Int {
+  folders.sum(folder => charge_of(folder.members, account))
+}
+
+// What all of a pool's accounts draw from it.
+pub spec fn drawn(accounts: [Account], usage: [Usage], pool: Text) -> Int {
+  range_list(0, min(accounts.size, usage.size)).sum(at => {
+    if accounts[at].pool == pool { usage[at].from_pool } else { 0 }
+  })
+}
+
+// Whether the charges and the usage are a permitted way to pay for the storage's files.
+pub spec fn is_permitted(storage: Storage, usage: [Usage]) -> Bool {
+  usage.size == storage.accounts.size
+    and (every folder in storage.folders { is_sponsored(folder) })
+    and (every at, account in storage.accounts { is_paid_for(account, usage[at], storage.folders) })
+    and every pool in storage.pools { drawn(storage.accounts, usage, pool.name) <= pool.size }
+}
+
+// Every byte of the folder is charged once, to a member who agreed to it.
+pub spec fn is_sponsored(folder: Folder) -> Bool {
+  folder.members.sum(member => member.charged) == folder.size
+    and every member in folder.members { member.charged <= member.limit }
+}
+
+// Every byte that the account stores or sponsors is counted once, and within its limits.
+pub spec fn is_paid_for(account: Account, usage: Usage, folders: [Folder]) -> Bool {
+  usage.account == account.name
+    and usage.sponsored == sponsored(folders, account.name)
+    and usage.from_allowance + usage.from_pool + usage.overdraft
+      == account.private + usage.sponsored
+    and usage.from_allowance <= account.allowance
+    and (if account.sponsor_limit is some(limit) { usage.sponsored <= limit })
+    and (if account.pool_limit is some(limit) { usage.from_pool <= limit })
+    and (if account.pool is none { usage.from_pool == 0 })
 }
