@@ -88,6 +88,18 @@ pub spec fn Network.is_routing(self, links: [Link], source: Int, amount: Int) ->
   }
 }
 
+// Whether each link starts where the one before it ends, and the last one ends at the sink.
+pub spec fn leads_to_sink(links: [Link], route: [Size]) -> Bool {
+  route.size > 0
+    and (every id in route { id < links.size })
+    and (every at in 1..route.size { links[route[at - 1]].to == links[route[at]].from })
+    and (every later in 0..route.size {
+      every at in 0..later { route[at] != route[later] }
+    })
+    and (every id in route { links[id].from != links[id].to })
+    and links[route[route.size - 1]].to == sink
+}
+
 pub spec fn Network.is_empty(self) -> Bool {
   (every link in @links { link.flow == 0 }) and every bytes in @waiting { bytes == 0 }
 }
@@ -134,6 +146,8 @@ pub fn Network.set_capacity(edit self, id: Size, capacity: Amount) {
 
 // Takes all the bytes out, and keeps the nodes and links.
 pub fn Network.clear(edit self) {
+  claim @is_empty(), same_limits(old @links, @links), @waiting.size == (old @waiting).size
+
   for edit link in @links { link.flow = 0 }
   @waiting = List.filled(@waiting.size, 0)
   @is_drained = true
@@ -152,24 +166,72 @@ pub fn Network.pass(edit self, route: [Size], most: Amount = Int.max_value()) {
   require route.size > 0
   claim only_moved(old @links, old @waiting, @links, @waiting)
 
+  // No bytes are left along the way.
+  claim if leads_to_sink(old @links, route) {
+    every node in 1..@waiting.size { @waiting[node] <= (old @waiting)[node] }
+  }
+
   @is_drained = false
   var amount = min(most, @waiting[@links[route[0]].from])
-  for id in route { amount = min(amount, @links[id].room(is_forward: true)) }
-  for id in route { move(edit @links, edit @waiting, id, true, amount) }
+  for at, id in route {
+    invariant every done in route[..at] {
+      done < @links.size and amount <= @links[done].capacity - @links[done].flow
+    }
+
+    amount = min(amount, @links[id].room(is_forward: true))
+  }
+
+  for at, id in route {
+    invariant only_moved(old @links, old @waiting, @links, @waiting)
+    invariant if leads_to_sink(old @links, route) {
+      (every next in route[at..] { @links[next] == (old @links)[next] })
+        and every node in 1..@waiting.size {
+          is_here = at < route.size and node == @links[route[at]].from
+          @waiting[node] <= (old @waiting)[node] + if is_here { amount } else { 0 }
+        }
+    }
+
+    move(edit @links, edit @waiting, id, true, amount)
+  }
 }
 
 // Brings as many bytes as it can back along a route, so that they wait at its start again.
 pub fn Network.take_back(edit self, route: [Size]) {
   claim only_moved(old @links, old @waiting, @links, @waiting)
 
+  // No bytes are left along the way.
+  claim if leads_to_sink(old @links, route) {
+    every node in 1..@waiting.size {
+      node == @links[route[0]].from or @waiting[node] <= (old @waiting)[node]
+    }
+  }
+
   @is_drained = false
   var amount: Amount = Int.max_value()
-  for id in route { amount = min(amount, @links[id].flow) }
-  for id in reverse route { move(edit @links, edit @waiting, id, false, amount) }
+  for at, id in route {
+    invariant every done in route[..at] { done < @links.size and amount <= @links[done].flow }
+
+    amount = min(amount, @links[id].flow)
+  }
+
+  for at, id in reverse route {
+    invariant only_moved(old @links, old @waiting, @links, @waiting)
+    invariant if leads_to_sink(old @links, route) {
+      (every next in route[..at] { @links[next] == (old @links)[next] })
+        and every node in 1..@waiting.size {
+          is_here = at < route.size and node == @links[route[at]].from
+          @waiting[node] <= (old @waiting)[node] + if is_here { amount } else { 0 }
+        }
+    }
+
+    move(edit @links, edit @waiting, id, false, amount)
+  }
 }
 
 // Forgets the bytes that are still waiting. The links that brought them keep their flow.
 pub fn Network.write_off(edit self) {
+  claim @is_drained, @links == old @links, @waiting.size == (old @waiting).size
+
   for node in 1..@waiting.size { @waiting[node] = 0 }
   @is_drained = true
 }
@@ -297,6 +359,14 @@ fn move(edit links: [Link], edit waiting: [Amount], id: Size, is_forward: Bool, 
   claim every other in 0..links.size { other == id or links[other] == (old links)[other] }
   claim every node in 0..waiting.size {
     node == links[id].end(is_forward) or waiting[node] <= (old waiting)[node]
+  }
+
+  // It takes all that it may, and no more than that arrives.
+  spec crossed = (old links)[id]
+  claim waiting[crossed.end(is_forward)] <= (old waiting)[crossed.end(is_forward)] + most
+  claim if crossed.from != crossed.to and most <= crossed.room(is_forward) {
+    waiting[crossed.end(not is_forward)]
+      == max(0, (old waiting)[crossed.end(not is_forward)] - most)
   }
 
   link = links[id]
