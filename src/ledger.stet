@@ -1,29 +1,48 @@
 // Keeps the charges as a flow in a network, and takes uploads one at a time.
-import ./layout { Layout }
-import ./network { Network }
-import ./storage { Amount, Problem, Storage, Usage }
+import ./layout { Layout, Share, flow_is_permitted }
+import ./network { Link, Network }
+import ./rules
+import ./storage { Account, Amount, Folder, Member, Problem, Storage, Usage }
 import ./stored_files
 import ./uploads { Group, Shortage, Upload, Verdict }
 
 pub type Ledger {
-  layout: Layout,
+  pub readonly layout: Layout,
   network: Network,
 
   // How far each account was over quota before any upload.
-  overdrafts: List<Amount>,
+  pub readonly overdrafts: List<Amount>,
 
   // The size of each account's private files, of each folder, and of them all.
   private_sizes: List<Amount>,
   folder_sizes: List<Amount>,
   total_size: Amount,
 
+  pub readonly accepted: ProofOnly<List<Upload>> = proof_only([]),
+
   // The groups behind the refusals so far, and each one's position by its links.
   pub readonly groups: List<Group> = [],
   group_positions: Map<List<Size>, Size> = Map(),
 }
+  // The network takes every byte to the sink within the limits, apart from the overdrafts.
+  claim stored_files.is_laid_out(@layout, @network), @layout.has_allowances(@network.links)
+  claim @network.is_drained
+  claim @layout.carries(@network.links, @private_sizes, @folder_sizes, @overdrafts)
+
+  // The files are those that were stored, and the uploads that were accepted.
+  claim every at, account in @layout.storage.accounts {
+    @private_sizes[at] == account.private + rules.private_bytes(@accepted, account.name)
+  }
+  claim every at, folder in @layout.storage.folders {
+    @folder_sizes[at] == folder.size + rules.folder_bytes(@accepted, folder.name)
+  }
 
 // Charges all that's stored.
 pub fn Ledger.new(storage: Storage) -> Ledger {
+  claim if succeeds {
+    result.layout.storage == storage and result.accepted.size == 0
+  }
+
   total_size = storage.total_size() else fail Problem.too_much_stored
   layout = Layout.new(storage)
   var network = stored_files.charge(layout)
@@ -39,27 +58,39 @@ pub fn Ledger.new(storage: Storage) -> Ledger {
 
 // Stores and charges the whole upload, or none of it.
 pub fn Ledger.admit(edit self, upload: Upload) -> Verdict {
+  claim identical(@layout, old @layout), @overdrafts == old @overdrafts
+  claim @accepted == if result is :accepted { old @accepted + [upload] } else { old @accepted }
+
+  // A refused upload changes nobody's charges.
+  claim if result is not :accepted { @network.links == old @network.links }
+
   account_at = @layout.directory.accounts.get(upload.account) else return :unknown_account
+  var folder_at: Size? = none
   if upload.folder is some(name) {
     at = @layout.directory.folders.get(name) else return :unknown_folder
     if not @layout.directory.members[at].has(upload.account) { return :not_a_member }
-    verdict = @charge(@layout.shares[at].node, upload.size)
-    if verdict is :accepted { @folder_sizes[at] += upload.size }
-    verdict
-  } else {
-    verdict = @charge(@layout.payers[account_at].node, upload.size)
-    if verdict is :accepted { @private_sizes[account_at] += upload.size }
-    verdict
+    folder_at = at
   }
-}
 
-fn Ledger.charge(edit self, node: Size, size: Amount) -> Verdict {
-  total_size = @total_size.checked_add(size) else return :too_large
-  if @network.place(node, size) is some(blockage) {
+  total_size = @total_size.checked_add(upload.size) else return :too_large
+  node = if folder_at is some(at) {
+    @layout.shares[at].node
+  } else {
+    @layout.payers[account_at].node
+  }
+
+  if @network.place(node, upload.size) is some(blockage) {
     return :no_space(Shortage { short_by: blockage.short_by, group: @group_of(blockage.links) })
   }
 
+  if folder_at is some(at) {
+    @folder_sizes[at] += upload.size
+  } else {
+    @private_sizes[account_at] += upload.size
+  }
+
   @total_size = total_size
+  @accepted = proof_only(@accepted + [upload])
   :accepted
 }
 
@@ -91,33 +122,50 @@ fn name_group(layout: Layout, links: [Size]) -> Group {
   group
 }
 
-// A link that isn't there carries nothing.
-fn Ledger.flow(self, link: Size?) -> Amount {
-  if link is some(id) { @network.links[id].flow } else { 0 }
-}
+// The storage as it is now, with each member's charge, and what pays for each account's bytes.
+pub fn Ledger.bill(self) -> (Storage, List<Usage>) {
+  claim rules.is_permitted(result.0, result.1)
+  claim rules.has_files(@layout.storage, @accepted, result.0)
+  claim rules.overdrafts(result.1) == @overdrafts
 
-// The storage as it is now, with each member's charge.
-pub fn Ledger.charged_storage(self) -> Storage {
-  var storage = @layout.storage
-  for at, size in @private_sizes { storage.accounts[at].private = size }
-  for folder_at, share in @layout.shares {
-    edit folder = storage.folders[folder_at]
-    folder.size = @folder_sizes[folder_at]
-    for at, seat in share.seats { folder.members[at].charged = @flow(seat.link) }
-  }
+  links = @network.links
+  before = @layout.storage
+  accounts = List.filled_by(before.accounts.size, at => Account {
+    ..before.accounts[at],
+    private: @private_sizes[at],
+  })
 
-  storage
-}
+  folders = List.filled_by(before.folders.size, at => {
+    charged_folder(before.folders[at], @folder_sizes[at], @layout.shares[at], links)
+  })
 
-pub fn Ledger.usage(self) -> List<Usage> {
-  List.filled_by(@layout.payers.size, at => {
+  usage = List.filled_by(accounts.size, at => {
     payer = @layout.payers[at]
     Usage {
-      account: @layout.storage.accounts[at].name,
-      sponsored: @flow(payer.sponsor_link),
-      from_allowance: @flow(payer.allowance_link),
-      from_pool: @flow(payer.pool_route.map(route => route[0])),
+      account: accounts[at].name,
+      sponsored: links[payer.sponsor_link].flow,
+      from_allowance: links[payer.allowance_link].flow,
+      from_pool: if payer.pool_route is some(route) { links[route[0]].flow } else { 0 },
       overdraft: @overdrafts[at],
     }
   })
+
+  after = Storage { pools: before.pools, accounts, folders }
+  prove after.accounts.map(account => account.private) == @private_sizes
+  prove after.folders.map(folder => folder.size) == @folder_sizes
+  prove rules.overdrafts(usage) == @overdrafts
+  proof flow_is_permitted(@layout, links, after, usage)
+  (after, usage)
+}
+
+fn charged_folder(folder: Folder, size: Amount, share: Share, links: [Link]) -> Folder {
+  claim rules.same_members(folder, result), result.size == size
+  claim if share.seats.size == folder.members.size { share.reads_as(links, result.members) }
+
+  members = List.filled_by(folder.members.size, at => {
+    charged: Amount = if share.seats[at].link is some(id) { links[id].flow } else { 0 }
+    Member { ..folder.members[at], charged }
+  })
+
+  Folder { name: folder.name, size, members }
 }

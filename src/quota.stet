@@ -51,12 +51,10 @@ pub fn settle(storage: Storage, batch: [Upload]) -> Settlement {
     decisions.push(Decision { upload: upload.id, verdict })
   }
 
-  after = ledger.charged_storage()
+  (after, usage) = ledger.bill()
   if not after.folders.all(audit.is_sponsored) { panic("a folder's charges are wrong") }
   if not audit.keeps_sponsor_limits(after) { panic("an account sponsors more than it agreed to") }
   if not audit.keeps_files(storage, accepted, after) { panic("the files don't add up") }
-
-  usage = ledger.usage()
   if usage != audit.usage_due(after) { panic("the usage doesn't follow from the charges") }
 
   Settlement { decisions, groups: ledger.groups, storage: after, usage }

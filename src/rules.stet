@@ -1,6 +1,7 @@
 // The rules in NOTES.md, as terms for claims. They know nothing of flows, and none of this is
 // built.
-import ./storage { Account, Folder, Member, Pool, Storage, Usage }
+import ./storage { Account, Amount, Folder, Member, Pool, Storage, Usage }
+import ./uploads { Upload }
 
 pub spec fn has_repeats(names: [Text]) -> Bool {
   any later in 0..names.size {
@@ -90,3 +91,25 @@ pub spec fn is_paid_for(account: Account, usage: Usage, folders: [Folder]) -> Bo
     and (if account.pool_limit is some(limit) { usage.from_pool <= limit })
     and (if account.pool is none { usage.from_pool == 0 })
 }
+
+// The bytes that some uploads add to an account's private files, and to a folder.
+pub spec fn private_bytes(uploads: [Upload], account: Text) -> Int {
+  uploads.sum(each => if each.folder is none and each.account == account { each.size } else { 0 })
+}
+
+pub spec fn folder_bytes(uploads: [Upload], folder: Text) -> Int {
+  uploads.sum(each => if each.folder == folder { each.size } else { 0 })
+}
+
+// Whether `after` has the same terms as `before`, all of its files, and just these uploads besides.
+pub spec fn has_files(before: Storage, uploads: [Upload], after: Storage) -> Bool {
+  same_terms(before, after)
+    and (every at, account in before.accounts {
+      after.accounts[at].private == account.private + private_bytes(uploads, account.name)
+    })
+    and every at, folder in before.folders {
+      after.folders[at].size == folder.size + folder_bytes(uploads, folder.name)
+    }
+}
+
+pub spec fn overdrafts(usage: [Usage]) -> [Amount] { usage.map(each => each.overdraft) }
