@@ -79,12 +79,29 @@ pub spec fn delivers_all(links: [Link], waiting: [Amount], other: [Link]) -> Boo
   }
 }
 
+// Whether `other` sends on some of the bytes that are waiting, and no fewer from any node.
+spec fn delivers_more(links: [Link], waiting: [Amount], other: [Link]) -> Bool {
+  same_limits(links, other)
+    and (every node in 1..waiting.size { outflow(other, node) >= outflow(links, node) })
+    and any node in 1..waiting.size {
+      waiting[node] > 0 and outflow(other, node) > outflow(links, node)
+    }
+}
+
 // Whether `links` is a way to take all of this network's bytes to the sink, and `amount` more from
 // `source`, within the same limits. A Link's flow is always within its capacity.
 pub spec fn Network.is_routing(self, links: [Link], source: Int, amount: Int) -> Bool {
   same_limits(@links, links) and every node in 1..@waiting.size {
     added = if node == source { amount } else { 0 }
     outflow(links, node) == outflow(@links, node) + @waiting[node] + added
+  }
+}
+
+// The same, but `links` may take even more from any node.
+pub spec fn Network.is_covered_by(self, links: [Link], source: Int, amount: Int) -> Bool {
+  same_limits(@links, links) and every node in 1..@waiting.size {
+    added = if node == source { amount } else { 0 }
+    outflow(links, node) >= outflow(@links, node) + @waiting[node] + added
   }
 }
 
@@ -274,6 +291,12 @@ pub fn Network.place(edit self, source: Size, amount: Amount) -> Blockage? {
     every links: List<Link> { not (old self).is_routing(links, source, amount) }
   }
 
+  // Nor is there a way if fewer than `short_by` of them are left out.
+  claim if result is some(blockage) {
+    least = min(amount, amount - blockage.short_by + 1)
+    every links: List<Link> { not (old self).is_covered_by(links, source, least) }
+  }
+
   if amount == 0 { return none }
 
   delivered = @waiting[sink]
@@ -283,6 +306,14 @@ pub fn Network.place(edit self, source: Size, amount: Amount) -> Blockage? {
   if sources.is_empty() { return none }
 
   blockage = Blockage { short_by: @waiting[source], links: @search.boundary(@junctions, @links) }
+  spec least = min(amount, amount - blockage.short_by + 1)
+  prove every links: List<Link> {
+    if (old self).is_covered_by(links, source, least) { delivers_more(@links, @waiting, links) }
+  } by {
+    stuck = if @waiting[source] > 0 { source } else { sources[0] }
+    prove @waiting[stuck] > 0, outflow(links, stuck) > outflow(@links, stuck)
+  }
+
   restore_flows(edit @links, earlier_flows)
   for at, node in sources {
     invariant @waiting.size == (old @waiting).size, not @is_drained
@@ -321,7 +352,7 @@ fn Network.drain_from(edit self, edit sources: List<Size>, edit earlier_flows: M
   claim only_moved(old @links, old @waiting, @links, @waiting)
   claim lists_waiting(sources, @waiting), @is_drained == sources.is_empty()
   claim can_undo(earlier_flows, old @links, @links)
-  claim @is_drained or every other: List<Link> { not delivers_all(@links, @waiting, other) }
+  claim every other: List<Link> { not delivers_more(@links, @waiting, other) }
 
   @is_drained = false
   while not sources.is_empty() {
@@ -329,8 +360,8 @@ fn Network.drain_from(edit self, edit sources: List<Size>, edit earlier_flows: M
     if not @search.has_reached_sink {
       spec inside = range_list(0, @waiting.size).map(node => @search.is_reached(node))
       prove is_sealed(@links, inside)
-      prove every other: List<Link> { not delivers_all(@links, @waiting, other) } by {
-        no_way_out(@links, @waiting, inside, sources[0], other)
+      prove every other: List<Link> { not delivers_more(@links, @waiting, other) } by {
+        no_way_out(@links, @waiting, inside, other)
       }
 
       return

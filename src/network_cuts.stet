@@ -1,6 +1,6 @@
 // Why a search that doesn't reach the sink shows that there's no way at all. The nodes that it
 // reached already send out all that their links can carry, and take nothing in from outside. Some
-// of their bytes are still waiting, so no routing can get them all out.
+// of their bytes are still waiting, so no routing can get any more of them out.
 part of network
 
 // Whether every link out of a set of nodes is full, and every link into it is empty.
@@ -45,14 +45,30 @@ proof fn sealed_sends_most(links: [Link], other: [Link], inside: [Bool], count: 
   }
 }
 
-proof fn no_way_out(links: [Link], waiting: [Amount], inside: [Bool], stuck: Int, other: [Link]) {
-  require is_sealed(links, inside), inside.size == waiting.size, 0 < stuck < inside.size
-  require not inside[sink], inside[stuck], waiting[stuck] > 0
-  claim not delivers_all(links, waiting, other)
+proof fn no_way_out(links: [Link], waiting: [Amount], inside: [Bool], other: [Link]) {
+  require is_sealed(links, inside), inside.size == waiting.size, inside.size > 0, not inside[sink]
+  require every node in 1..waiting.size { waiting[node] == 0 or inside[node] }
+  claim not delivers_more(links, waiting, other)
 
-  if delivers_all(links, waiting, other) {
+  if delivers_more(links, waiting, other) {
     outflow_by_links(links, inside, inside.size)
     outflow_by_links(other, inside, inside.size)
     sealed_sends_most(links, other, inside, inside.size)
+    sends_more(links, other, inside, inside.size)
   }
+}
+
+proof fn sends_more(links: [Link], other: [Link], inside: [Bool], count: Int) {
+  require 0 <= count <= inside.size
+  require every node in 0..count {
+    not inside[node] or outflow(other, node) >= outflow(links, node)
+  }
+
+  spec gain = total_outflow(other, inside, count) - total_outflow(links, inside, count)
+  claim gain >= 0
+  claim every node in 0..count {
+    not inside[node] or gain >= outflow(other, node) - outflow(links, node)
+  }
+
+  if count > 0 { sends_more(links, other, inside, count - 1) }
 }
