@@ -9,7 +9,7 @@
 part layout_terms, layout_sums, layout_flows
 
 import ./directory { Directory }
-import ./network { Link, Network, outflow, sink }
+import ./network { Link, Network, outflow, same_limits, sink }
 import ./rules
 import ./storage { Amount, Member, Storage, Usage }
 

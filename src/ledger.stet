@@ -1,6 +1,8 @@
 // Keeps the charges as a flow in a network, and takes uploads one at a time.
-import ./layout { Layout, Share, flow_is_permitted }
-import ./network { Link, Network }
+part ledger_refusals
+
+import ./layout { Layout, Share, flow_is_permitted, has_a_part, permitted_is_flow }
+import ./network { Link, Network, outflow }
 import ./rules
 import ./storage { Account, Amount, Folder, Member, Problem, Storage, Usage }
 import ./stored_files
@@ -30,6 +32,7 @@ pub type Ledger {
   claim @layout.carries(@network.links, @private_sizes, @folder_sizes, @overdrafts)
 
   // The files are those that were stored, and the uploads that were accepted.
+  claim @total_size == rules.total_bytes(@layout.storage, @accepted)
   claim every at, account in @layout.storage.accounts {
     @private_sizes[at] == account.private + rules.private_bytes(@accepted, account.name)
   }
@@ -60,6 +63,7 @@ pub fn Ledger.new(storage: Storage) -> Ledger {
 pub fn Ledger.admit(edit self, upload: Upload) -> Verdict {
   claim identical(@layout, old @layout), @overdrafts == old @overdrafts
   claim @accepted == if result is :accepted { old @accepted + [upload] } else { old @accepted }
+  claim rules.is_justified(result, @layout.storage, old @accepted, upload, @overdrafts)
 
   // A refused upload changes nobody's charges.
   claim if result is not :accepted { @network.links == old @network.links }
@@ -79,7 +83,17 @@ pub fn Ledger.admit(edit self, upload: Upload) -> Verdict {
     @layout.payers[account_at].node
   }
 
+  prove rules.objection(@layout.storage, @accepted, upload) is none, @is_entry(upload, node)
   if @network.place(node, upload.size) is some(blockage) {
+    spec least = min(upload.size, upload.size - blockage.short_by + 1)
+    prove every size: Amount {
+      if size >= least {
+        not rules.fits(@layout.storage, @accepted + [Upload { ..upload, size }], @overdrafts)
+      }
+    } by {
+      cannot_fit(old self, Upload { ..upload, size }, node, least)
+    }
+
     return :no_space(Shortage { short_by: blockage.short_by, group: @group_of(blockage.links) })
   }
 

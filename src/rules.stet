@@ -1,7 +1,7 @@
 // The rules in NOTES.md, as terms for claims. They know nothing of flows, and none of this is
 // built.
 import ./storage { Account, Amount, Folder, Member, Pool, Storage, Usage }
-import ./uploads { Upload }
+import ./uploads { Upload, Verdict }
 
 pub spec fn has_repeats(names: [Text]) -> Bool {
   any later in 0..names.size {
@@ -113,3 +113,63 @@ pub spec fn has_files(before: Storage, uploads: [Upload], after: Storage) -> Boo
 }
 
 pub spec fn overdrafts(usage: [Usage]) -> [Amount] { usage.map(each => each.overdraft) }
+
+// Whether there's any permitted way to charge the stored files and these uploads, with no account
+// further over quota than `allowed` says. Any charge may move.
+pub spec fn fits(before: Storage, uploads: [Upload], allowed: [Amount]) -> Bool {
+  any after: Storage {
+    any usage: List<Usage> { is_way_to_fit(before, uploads, allowed, after, usage) }
+  }
+}
+
+pub spec fn is_way_to_fit(
+  before: Storage,
+  uploads: [Upload],
+  allowed: [Amount],
+  after: Storage,
+  usage: [Usage],
+) -> Bool {
+  has_files(before, uploads, after)
+    and is_permitted(after, usage)
+    and allowed.size == usage.size
+    and every at, each in usage { each.overdraft <= allowed[at] }
+}
+
+pub spec fn total_bytes(storage: Storage, uploads: [Upload]) -> Int {
+  storage.accounts.sum(account => account.private)
+    + storage.folders.sum(folder => folder.size)
+    + uploads.sum(upload => upload.size)
+}
+
+// Why an upload has to be refused whatever room there is, once the `earlier` ones are stored.
+pub spec fn objection(storage: Storage, earlier: [Upload], upload: Upload) -> Verdict? {
+  if not account_names(storage.accounts).has(upload.account) { return :unknown_account }
+  if upload.folder is some(name) {
+    if not folder_names(storage.folders).has(name) { return :unknown_folder }
+    is_member = any folder in storage.folders {
+      folder.name == name and member_names(folder).has(upload.account)
+    }
+
+    if not is_member { return :not_a_member }
+  }
+
+  if total_bytes(storage, earlier) + upload.size > Int.max_value() { :too_large } else { none }
+}
+
+// Whether an upload was either accepted, or refused for a true reason. For space, that means that
+// nothing would make it fit, even if it were smaller by anything less than `short_by`.
+pub spec fn is_justified(
+  verdict: Verdict,
+  storage: Storage,
+  earlier: [Upload],
+  upload: Upload,
+  allowed: [Amount],
+) -> Bool {
+  if objection(storage, earlier, upload) is some(reason) { return verdict == reason }
+  :no_space(shortage) = verdict else return verdict is :accepted
+  every size: Amount {
+    if size == upload.size or size > upload.size - shortage.short_by {
+      not fits(storage, earlier + [Upload { ..upload, size }], allowed)
+    }
+  }
+}

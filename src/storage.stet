@@ -78,6 +78,9 @@ Problem is Shown {
 
 // The size of all the files, or none if it's too large for an Int.
 pub fn Storage.total_size(self) -> Amount? {
+  spec exact = @accounts.sum(account => account.private) + @folders.sum(folder => folder.size)
+  claim if result is some(size) { size == exact } else { exact > Int.max_value() }
+
   var total: Amount = 0
   for account in @accounts { total = try total.checked_add(account.private) }
   for folder in @folders { total = try total.checked_add(folder.size) }
