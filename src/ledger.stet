@@ -42,6 +42,11 @@ pub type Ledger {
 
 // Charges all that's stored.
 pub fn Ledger.new(storage: Storage) -> Ledger {
+  claim if rules.can_be_charged(storage) { succeeds }
+  claim if succeeds and rules.fits_in_quota(storage) {
+    every bytes in result.overdrafts { bytes == 0 }
+  }
+
   claim if succeeds {
     result.layout.storage == storage and result.accepted.size == 0
   }

@@ -135,6 +135,23 @@ pub spec fn is_way_to_fit(
     and every at, each in usage { each.overdraft <= allowed[at] }
 }
 
+// Whether the stored files can be paid for with nobody over quota.
+pub spec fn fits_in_quota(storage: Storage) -> Bool {
+  fits(storage, [], storage.accounts.map(_ => Amount(0)))
+}
+
+// Whether every stored byte can be given a sponsor, however far over quota that takes them.
+pub spec fn can_be_sponsored(storage: Storage) -> Bool {
+  fits(storage, [], storage.accounts.map(_ => Amount(Int.max_value())))
+}
+
+// Whether any answer could keep the rules.
+pub spec fn can_be_charged(storage: Storage) -> Bool {
+  total_bytes(storage, []) <= Int.max_value()
+    and has_good_names(storage)
+    and can_be_sponsored(storage)
+}
+
 pub spec fn total_bytes(storage: Storage, uploads: [Upload]) -> Int {
   storage.accounts.sum(account => account.private)
     + storage.folders.sum(folder => folder.size)

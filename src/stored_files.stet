@@ -1,13 +1,17 @@
 // Charges the files that are already stored.
 part stored_files_terms
 
-import ./layout { Layout, Share, pool_node, unlimited }
-import ./network { Network, Link, leads_to_sink, only_moved, outflow, same_limits }
-import ./storage { Amount, Problem }
+import ./layout { Layout, Share, has_a_part, left_over, permitted_is_flow, pool_node, unlimited }
+import ./network { Link, Network, delivers_all, leads_to_sink, only_moved, outflow, same_limits }
+import ./rules
+import ./storage { Amount, Folder, Problem, Storage, Usage }
 
 // Returns the network with every stored byte in it. Those that there's no room for are left waiting
 // at the accounts that are over quota.
 pub fn charge(layout: Layout) -> Network {
+  proved require rules.total_bytes(layout.storage, []) <= Int.max_value()
+  claim if rules.can_be_sponsored(layout.storage) { succeeds }
+  claim if succeeds and rules.fits_in_quota(layout.storage) { result.is_drained }
   claim if succeeds {
     is_loaded(layout, result)
       and layout.has_allowances(result.links)
@@ -36,7 +40,9 @@ pub fn charge(layout: Layout) -> Network {
 
 fn charge_what_fits(layout: Layout, edit network: Network, is_short: [Bool]) {
   proved require is_laid_out(layout, network), network.is_empty()
+  proved require layout.has_allowances(network.links)
   claim is_loaded(layout, network), same_limits(old network.links, network.links)
+  claim if rules.fits_in_quota(layout.storage) { network.is_drained }
 
   supply_files(layout, edit network)
 
@@ -44,6 +50,7 @@ fn charge_what_fits(layout: Layout, edit network: Network, is_short: [Bool]) {
   pay_for_private_files(layout, edit network)
   restore_charges(layout, edit network)
   charge_waiting_bytes(layout, edit network, is_short)
+  proof drains_if_it_fits(layout, network, layout.storage.accounts.map(_ => Amount(0)))
 }
 
 fn supply_files(layout: Layout, edit network: Network) {
@@ -71,15 +78,21 @@ fn supply_files(layout: Layout, edit network: Network) {
 // Stored files are never dropped, so the bytes that there's no room for go to a sponsor anyway.
 fn charge_the_rest(layout: Layout, edit network: Network, is_short: [Bool]) {
   proved require is_loaded(layout, network)
+  proved require rules.total_bytes(layout.storage, []) <= Int.max_value()
   claim if succeeds { is_loaded(layout, network) and network.is_drained }
+  claim if rules.can_be_sponsored(layout.storage) { succeeds }
 
-  for payer in layout.payers {
+  for at, payer in layout.payers {
     invariant is_loaded(layout, network)
+    invariant every done in layout.payers[..at] {
+      network.links[done.allowance_link].capacity == unlimited
+    }
 
     network.set_capacity(payer.allowance_link, unlimited)
   }
 
   charge_waiting_bytes(layout, edit network, is_short)
+  proof drains_if_it_fits(layout, network, layout.storage.accounts.map(_ => Amount(unlimited)))
   for at, share in layout.shares {
     bytes = network.waiting[share.node]
     if bytes > 0 {
@@ -164,7 +177,7 @@ fn restore_charges(layout: Layout, edit network: Network) {
 // Nothing is shifted until all that can be paid for without shifting has been.
 fn charge_waiting_bytes(layout: Layout, edit network: Network, is_short: [Bool]) {
   proved require is_laid_out(layout, network)
-  claim only_shifted(old network, network)
+  claim only_shifted(old network, network), is_drained_or_stuck(network)
 
   pay_directly(layout, edit network)
   for share in layout.shares { sponsor_directly(layout, edit network, share, is_short) }

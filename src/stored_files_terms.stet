@@ -66,3 +66,78 @@ proof fn has_routes(layout: Layout, links: [Link], at: Size) {
     leads_to_sink(links, route) and links[route[0]].from == payer.node
   }
 }
+
+spec fn is_drained_or_stuck(network: Network) -> Bool {
+  network.is_drained
+    or every links: List<Link> { not delivers_all(network.links, network.waiting, links) }
+}
+
+// Whether each allowance's link has room for all that its account could need, if it were this far
+// over quota.
+spec fn has_room_for(layout: Layout, links: [Link], allowed: [Amount]) -> Bool {
+  allowed.size == layout.payers.size and every at, payer in layout.payers {
+    links.get(payer.allowance_link) is some(link)
+      and link.capacity >= min(
+        layout.storage.accounts[at].allowance + allowed[at],
+        rules.total_bytes(layout.storage, []),
+      )
+  }
+}
+
+proof fn drains_if_it_fits(layout: Layout, network: Network, allowed: [Amount]) {
+  require is_loaded(layout, network), is_drained_or_stuck(network)
+  require has_room_for(layout, network.links, allowed)
+  claim if rules.fits(layout.storage, [], allowed) { network.is_drained }
+
+  prove every after: Storage {
+    every usage: List<Usage> {
+      if rules.is_way_to_fit(layout.storage, [], allowed, after, usage) { network.is_drained }
+    }
+  } by {
+    way_delivers_all(layout, network, allowed, after, usage)
+  }
+}
+
+proof fn way_delivers_all(
+  layout: Layout,
+  network: Network,
+  allowed: [Amount],
+  after: Storage,
+  usage: [Usage],
+) {
+  require is_loaded(layout, network), has_room_for(layout, network.links, allowed)
+  require rules.is_way_to_fit(layout.storage, [], allowed, after, usage)
+
+  spec other = layout.flows_for(network.links, after, usage)
+  claim delivers_all(network.links, network.waiting, other)
+
+  permitted_is_flow(layout, network.links, after, usage)
+  prove every at, payer in layout.payers {
+    left_over(usage[at], network.links[payer.allowance_link]) == 0
+  } by {
+    sponsors_at_most_all(layout.storage.folders, after.folders, after.accounts[at].name)
+    prove layout.storage.accounts[at].private
+      <= layout.storage.accounts.sum(account => account.private)
+  }
+
+  prove every node in 1..layout.node_count() {
+    outflow(other, node) == supplied(network, node)
+  } by {
+    has_a_part(layout, node)
+  }
+}
+
+proof fn sponsors_at_most_all(before: [Folder], after: [Folder], account: Text) {
+  require before.size == after.size
+  require every at, folder in after {
+    rules.is_sponsored(folder) and folder.size == before[at].size
+  }
+
+  claim rules.sponsored(after, account) <= before.sum(folder => folder.size)
+
+  if after.size > 0 {
+    last = after.size - 1
+    sponsors_at_most_all(before[..last], after[..last], account)
+    prove rules.charge_of(after[last].members, account) <= after[last].size
+  }
+}
