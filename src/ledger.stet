@@ -43,6 +43,7 @@ pub type Ledger {
 // Charges all that's stored.
 pub fn Ledger.new(storage: Storage) -> Ledger {
   claim if rules.can_be_charged(storage) { succeeds }
+  claim if succeeds { rules.has_good_names(storage) }
   claim if succeeds and rules.fits_in_quota(storage) {
     every bytes in result.overdrafts { bytes == 0 }
   }

@@ -158,6 +158,15 @@ pub spec fn total_bytes(storage: Storage, uploads: [Upload]) -> Int {
     + uploads.sum(upload => upload.size)
 }
 
+// The batch's private or shared uploads that were accepted, in order.
+pub spec fn accepted(batch: [Upload], verdicts: [Verdict?], is_shared: Bool) -> [Upload] {
+  upload = batch.last() else return []
+  at = batch.size - 1
+  is_accepted = at < verdicts.size and verdicts[at] == Verdict.accepted
+  accepted(batch[..at], verdicts, is_shared)
+    + if is_accepted and (upload.folder is not none) == is_shared { [upload] } else { [] }
+}
+
 // Why an upload has to be refused whatever room there is, once the `earlier` ones are stored.
 pub spec fn objection(storage: Storage, earlier: [Upload], upload: Upload) -> Verdict? {
   if not account_names(storage.accounts).has(upload.account) { return :unknown_account }
