@@ -377,3 +377,54 @@ test "when plans lapse, charges only move if that helps, and nobody ends up furt
     check_lapse(u64(seed), Scale { count: 12, unit: 5_000_000_000 })
   }
 }
+
+// The same storage, but its charges can't move, since they count as their payers' private files.
+fn pinned(settled: Settlement) -> Storage {
+  var storage = settled.storage
+  for at, usage in settled.usage {
+    edit account = storage.accounts[at]
+    account.private += usage.sponsored
+    account.sponsor_limit = account.sponsor_limit.map(limit => limit - usage.sponsored)
+  }
+
+  for edit folder in storage.folders {
+    folder.size = 0
+    for edit member in folder.members {
+      member.limit -= member.charged
+      member.charged = 0
+    }
+  }
+
+  storage
+}
+
+fn check_calm(seed: u64, scale: Scale) {
+  var rng = random.new(seed)
+  var storage = random_storage(edit rng, scale)
+
+  // Often, several of a folder's sponsors lead to the same pool.
+  if rng.below(2) == 0 {
+    storage.pools[0].size += 9 * scale.unit
+    for edit account in storage.accounts[1..] {
+      account.pool = "0"
+      account.allowance /= 3
+    }
+  }
+
+  before = settle(storage, []) catch :unsponsored(_, _) { return }
+  for upload in random_batch(edit rng, scale, before.storage) {
+    if not fits(pinned(before), upload, upload.size) { continue }
+
+    after = settle(before.storage, [upload])
+    for folder_at, folder in before.storage.folders {
+      for at, member in folder.members {
+        expect after.storage.folders[folder_at].members[at].charged >= member.charged
+      }
+    }
+  }
+}
+
+test "no charge shifts for an upload that fits without that" {
+  set_time_limit(120s)
+  for seed in 0..3000 { check_calm(u64(seed), tiny) }
+}

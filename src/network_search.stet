@@ -38,7 +38,8 @@ fn Junction.links(self, is_forward: Bool) -> [Size] {
 }
 
 // Looks for routes until they might carry all that waits at the sources, or there are no more.
-// Those with the fewest backward steps come first, so bytes are only moved when they have to be.
+// Those with the fewest backward steps come first, and none has any while there's one without. So
+// bytes are only moved when they have to be.
 fn Search.run(edit self, links: [Link], junctions: [Junction], waiting: [Amount], sources: [Size]) {
   proved require lists_waiting(sources, waiting)
   claim @follows(links), every node in sources { @has_step(node) and @is_reached(node) }
@@ -73,6 +74,9 @@ fn Search.run(edit self, links: [Link], junctions: [Junction], waiting: [Amount]
     if forward_done < @steps.size {
       @follow(links, junctions, forward_done, is_forward: true)
       forward_done += 1
+    } else if backward_done == 0 and @has_reached_sink {
+      // A node is only reached one way at a time, so there may be more room that needs no shifting.
+      return
     } else {
       @follow(links, junctions, backward_done, is_forward: false)
       backward_done += 1

@@ -1,5 +1,5 @@
 import ./samples { account, charges, folder, upload }
-import ./storage { Account, Folder, Pool, Problem }
+import ./storage { Account, Folder, Member, Pool, Problem }
 import ./uploads { Shortage }
 
 fn settle_stored(accounts: List<Account>, folders: List<Folder>) -> Settlement {
@@ -113,6 +113,14 @@ test "nothing shifts while one of the folder's own sponsors has room" {
     == [[0, 0], [10, 0], [10, 6]]
 }
 
+test "charges shift along a short chain before a long one" {
+  var storage = chain()
+  storage.accounts[3].allowance = 3
+  storage.folders[1].members.push(Member { account: "di", limit: 99 })
+  expect charges(settle(storage, [upload("a", "ann", none, 4)]).storage)
+    == [[0, 0], [6, 1, 3], [9, 1]]
+}
+
 test "a refusal names the whole chain, changes nothing, and lets a smaller upload through" {
   batch = [upload("a", "ann", "solo", 7), upload("b", "ann", "solo", 9)]
   refused = settle(chain(), batch)
@@ -196,6 +204,31 @@ test "an account uses its allowance, then its pool, and only then has others' ch
     expect settled.draws() == draws
     expect charges(settled.storage) == [paid]
   }
+}
+
+test "new shared bytes use every sponsor's allowance before anybody's pool" {
+  is_stored = each(true, false)
+  storage = Storage {
+    ..family(),
+    folders: [
+      folder("f", if is_stored { 9 } else { 0 }, [("bob", 99, 0), ("ann", 99, 0), ("cy", 99, 0)]),
+    ],
+  }
+
+  settled = settle(storage, [upload("a", "bob", "f", if is_stored { 0 } else { 9 })])
+  expect charges(settled.storage) == [[1, 5, 3]]
+}
+
+test "nothing shifts while a pool has room, even if only a later sponsor can use it all" {
+  storage = Storage {
+    ..family(),
+    folders: [
+      folder("f", 3, [("bob", 99, 3), ("cy", 99, 0)]),
+      folder("g", 5, [("ann", 6, 5), ("bob", 99, 0)]),
+    ],
+  }
+
+  expect charges(settle(storage, [upload("a", "bob", "g", 4)]).storage) == [[3, 0], [6, 3]]
 }
 
 test "a refusal names a full pool and the accounts that draw on it, or the limit on a draw" {
