@@ -354,6 +354,15 @@ test "an overdraft is only for bytes that the account was paying for, or was fir
   }
 }
 
+test "uploads are answered rightly beside overdrafts and pools that are too small" {
+  set_time_limit(120s)
+  for seed in 0..500 {
+    var rng = random.new(u64(seed))
+    storage = after_lapses(edit rng, random_storage(edit rng, tiny))
+    _ = check_request(storage, random_batch(edit rng, tiny, storage))
+  }
+}
+
 fn check_lapse(seed: u64, scale: Scale) {
   var rng = random.new(seed)
   paid = settle(random_storage(edit rng, scale), []) catch :unsponsored(_, _) { return }
@@ -427,4 +436,36 @@ fn check_calm(seed: u64, scale: Scale) {
 test "no charge shifts for an upload that fits without that" {
   set_time_limit(120s)
   for seed in 0..3000 { check_calm(u64(seed), tiny) }
+}
+
+// Each limit is often as large as it can be, and the files add up to nearly the largest Int.
+fn check_extremes(seed: u64) {
+  var rng = random.new(seed)
+  scale = Scale { count: 5, unit: Int.max_value() / 16 }
+  var storage = random_storage(edit rng, scale)
+  most = Int.max_value()
+  for edit pool in storage.pools {
+    if rng.below(4) == 0 { pool.size = most }
+  }
+
+  for edit account in storage.accounts {
+    if rng.below(4) == 0 { account.allowance = most }
+  }
+
+  for edit folder in storage.folders {
+    for edit member in folder.members {
+      if rng.below(2) == 0 { member.limit = most }
+      if rng.below(4) == 0 { member.charged = most }
+    }
+  }
+
+  batch = random_batch(edit rng, scale, storage)
+  settled = settle(storage, batch) catch :unsponsored(_, _) | :too_much_stored { return }
+  again = settle(settled.storage, [])
+  expect again.storage == settled.storage and again.usage == settled.usage
+}
+
+test "amounts near the largest Int overflow nothing" {
+  set_time_limit(120s)
+  for seed in 0..2000 { check_extremes(u64(seed)) }
 }

@@ -79,6 +79,18 @@ test "the files may add up to the largest Int, and no more" {
   expect settle_stored([account("ann", 0, private: 2)], folders) fails Problem.too_much_stored
 }
 
+test "names are compared exactly, and only with others of their kind" {
+  storage = Storage {
+    pools: [Pool { name: "ann", size: 1 }],
+    accounts: [Account { ..account("ann", 0), pool: "ann" }, account("Ann", 0), account("", 2)],
+    folders: [folder("ann", 0, [("", 9, 0), ("ann", 0, 0)])],
+  }
+
+  batch = [upload("a", "Ann", none, 1), upload("A", "ann", none, 1), upload("", "ann", "ann", 2)]
+  expect settle(storage, batch).verdicts() == [short(1), :accepted, :accepted]
+  expect settle(storage, [upload("a", "ann ", none, 0)]).verdicts() == [:unknown_account]
+}
+
 fn Settlement.verdicts(self) -> List<Verdict> { @decisions.map(decision => decision.verdict) }
 
 fn short(short_by: Size, group: Size = 0) -> Verdict { :no_space(Shortage { short_by, group }) }
