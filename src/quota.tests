@@ -41,6 +41,17 @@ test "earlier charges are kept as far as they're still permitted and needed" {
   }
 }
 
+test "bytes that nobody pays for yet don't push out an earlier charge" {
+  settled = settle_stored(
+    [account("ann", 10), account("bob", 99)],
+    [
+      folder("f", 10, [("ann", 99, 10), ("bob", 99, 0)]),
+      folder("g", 5, [("ann", 99, 0), ("bob", 99, 0)]),
+    ],
+  )
+  expect charges(settled.storage) == [[10, 0], [0, 5]]
+}
+
 test "files that no longer fit are an overdraft of the account that was paying" {
   settled = settle_stored(
     [account("ann", 4), account("bob", 1), account("cy", 2, private: 5)],
@@ -261,6 +272,24 @@ test "a pool that's too small pays for private files first" {
   settled = settle(storage, [])
   expect settled.draws() == [1, 9, 0]
   expect settled.overdrafts() == [4, 0, 0]
+}
+
+test "when private files take a pool's room, it's the last account's charge that moves" {
+  storage = Storage {
+    pools: [Pool { name: "family", size: 10 }],
+    accounts: [
+      Account { ..account("ann", 0), pool: "family" },
+      Account { ..account("bob", 0), pool: "family" },
+      Account { ..account("cy", 0, private: 5), pool: "family" },
+      account("di", 99),
+    ],
+    folders: [
+      folder("f", 5, [("ann", 9, 5), ("di", 9, 0)]),
+      folder("g", 5, [("bob", 9, 5), ("di", 9, 0)]),
+    ],
+  }
+
+  expect charges(settle(storage, []).storage) == [[5, 0], [0, 5]]
 }
 
 // Ann and Bob have only a pool, which is too small for both of their folders.
