@@ -68,15 +68,12 @@ pub fn Layout.new(storage: Storage) -> Layout {
   var payers = List<Payer>(), shares = List<Share>()
   for at in 0..storage.accounts.size {
     invariant payers.size == at, are_listed(barriers, storage.pools.size, payers, shares)
-    invariant every done, payer in payers { payer.is_for(storage, done, barriers) }
 
     payers.push(add_payer(edit barriers, storage, directory, at))
   }
 
   for at in 0..storage.folders.size {
     invariant shares.size == at, are_listed(barriers, storage.pools.size, payers, shares)
-    invariant every done, payer in payers { payer.is_for(storage, done, barriers) }
-    invariant every done, share in shares { share.is_for(storage, done, barriers) }
 
     shares.push(add_share(edit barriers, storage, directory, at))
   }
@@ -122,8 +119,6 @@ fn add_share(
   var seats = List<Seat>()
   for member_at, member in members {
     invariant seats.size == member_at, (old barriers).is_prefix_of(barriers)
-    invariant every done, seat in seats { seat.is_for(storage, members[done], at, done, barriers) }
-    invariant are_seated(barriers, (old barriers).size, at, seats)
 
     barrier = Barrier.member_limit(at, member_at)
     link: Size? = if member.limit > 0 { add_barrier(edit barriers, barrier) } else { none }

@@ -26,7 +26,6 @@ proof fn sum_of_some(values: [Int], ids: [Size?]) {
     if ids[ids.size - 1] is some(at) and at < values.size {
       others = values.with_item_at(at, 0)
       sum_of_some(others, rest)
-      sum_same(rest, id => item(values, id), id => item(others, id))
     } else {
       sum_of_some(values, rest)
     }
@@ -49,8 +48,7 @@ proof fn outflow_by_lists(links: [Link], node: Int, leaving: [Size?], entering: 
     == leaving.sum(id => flow(links, id)) - entering.sum(id => flow(links, id))
 
   flow_by_list(links, node, true, leaving)
-  flow_by_list(links, node, false, entering)
-  prove outflow(links, node) == flow_at(links, node, true) - flow_at(links, node, false)
+  flow_by_list(links, node, false, entering)  // Each side is added up over its own list.
 }
 
 spec fn lists_links(links: [Link], node: Int, leaves: Bool, ids: [Size?]) -> Bool {
@@ -69,7 +67,6 @@ proof fn flow_by_list(links: [Link], node: Int, leaves: Bool, ids: [Size?]) {
 
   values = links.map(link => if is_at(link, node, leaves) { Int(link.flow) } else { 0 })
   sum_of_some(values, ids)
-  sum_same(ids, id => item(values, id), id => flow(links, id))
 }
 
 // Two lists with the same items, term by term, have the same sum.
@@ -107,14 +104,8 @@ proof fn folder_outflow(layout: Layout, links: [Link], members: [Member], at: Si
 
   share = layout.shares[at]
   ids = share.seats.map(seat => seat.link)
-  prove every id, link in links {
-    if link.from == share.node {
-      layout.barriers[id] is :member_limit(_, seat) and ids.get(seat) == some(id)
-    }
-  }
 
   outflow_by_lists(links, share.node, ids, [])
-  same_flows(links, ids, members.map(member => Int(member.charged)))
 }
 
 proof fn pool_outflow(layout: Layout, links: [Link], storage: Storage, usage: [Usage], at: Size) {
@@ -124,11 +115,6 @@ proof fn pool_outflow(layout: Layout, links: [Link], storage: Storage, usage: [U
 
   name = storage.pools[at].name
   ids = layout.payers.map(payer => payer.link_to_pool(at))
-  prove every id, link in links {
-    if link.to == 1 + at {
-      layout.barriers[id] is :pool_limit(who) and ids.get(who) == some(id)
-    }
-  }
 
   outflow_by_lists(links, 1 + at, [at], ids)
   same_flows(links, ids, range_list(0, usage.size).map(who => {

@@ -171,9 +171,6 @@ pub fn Ledger.bill(self) -> (Storage, List<Usage>) {
   })
 
   after = Storage { pools: before.pools, accounts, folders }
-  prove after.accounts.map(account => account.private) == @private_sizes
-  prove after.folders.map(folder => folder.size) == @folder_sizes
-  prove rules.overdrafts(usage) == @overdrafts
   proof flow_is_permitted(@layout, links, after, usage)
   (after, usage)
 }

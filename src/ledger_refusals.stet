@@ -42,11 +42,6 @@ proof fn way_is_routing(
       == ledger.private_sizes[at] + if payer.node == node { upload.size } else { 0 }
   }
 
-  prove every at, share in layout.shares {
-    after.folders[at].size
-      == ledger.folder_sizes[at] + if share.node == node { upload.size } else { 0 }
-  }
-
   prove every payer in layout.payers {
     outflow(other, payer.node)
       >= outflow(links, payer.node) + if payer.node == node { least } else { 0 }

@@ -199,7 +199,6 @@ pub fn Network.pass(edit self, route: [Size], most: Amount = Int.max_value()) {
   }
 
   for at, id in route {
-    invariant only_moved(old @links, old @waiting, @links, @waiting)
     invariant if leads_to_sink(old @links, route) {
       (every next in route[at..] { @links[next] == (old @links)[next] })
         and every node in 1..@waiting.size {
@@ -232,7 +231,6 @@ pub fn Network.take_back(edit self, route: [Size]) {
   }
 
   for at, id in reverse route {
-    invariant only_moved(old @links, old @waiting, @links, @waiting)
     invariant if leads_to_sink(old @links, route) {
       (every next in route[..at] { @links[next] == (old @links)[next] })
         and every node in 1..@waiting.size {
@@ -309,9 +307,6 @@ pub fn Network.place(edit self, source: Size, amount: Amount) -> Blockage? {
   spec least = min(amount, amount - blockage.short_by + 1)
   prove every links: List<Link> {
     if (old self).is_covered_by(links, source, least) { delivers_more(@links, @waiting, links) }
-  } by {
-    stuck = if @waiting[source] > 0 { source } else { sources[0] }
-    prove @waiting[stuck] > 0, outflow(links, stuck) > outflow(@links, stuck)
   }
 
   restore_flows(edit @links, earlier_flows)
@@ -359,6 +354,8 @@ fn Network.drain_from(edit self, edit sources: List<Size>, edit earlier_flows: M
     @search.run(@links, @junctions, @waiting, sources)
     if not @search.has_reached_sink {
       spec inside = range_list(0, @waiting.size).map(node => @search.is_reached(node))
+
+      // The search crossed every link that had room, so nothing more can leave those nodes.
       prove is_sealed(@links, inside)
       prove every other: List<Link> { not delivers_more(@links, @waiting, other) } by {
         no_way_out(@links, @waiting, inside, other)

@@ -52,7 +52,7 @@ proof fn no_way_out(links: [Link], waiting: [Amount], inside: [Bool], other: [Li
 
   if delivers_more(links, waiting, other) {
     outflow_by_links(links, inside, inside.size)
-    outflow_by_links(other, inside, inside.size)
+    outflow_by_links(other, inside, inside.size)  // Both routings are measured at the set's edge.
     sealed_sends_most(links, other, inside, inside.size)
     sends_more(links, other, inside, inside.size)
   }

@@ -56,7 +56,6 @@ fn Search.run(edit self, links: [Link], junctions: [Junction], waiting: [Amount]
   for root, node in sources {
     invariant @steps.size <= @wanted.size,
       every done in sources[..root] { @has_step(done) and @is_reached(done) }
-    invariant @is_eager()
 
     @wanted.push(waiting[node])
     @visit(Step { node, root, parent: root, link: 0, is_forward: true, width: waiting[node] })

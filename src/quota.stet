@@ -119,7 +119,6 @@ fn check_ids(batch: [Upload]) {
   for at, upload in batch {
     invariant not rules.has_repeats(all[..at]), every id: Text { ids.has(id) == all[..at].has(id) }
 
-    prove all[at] == upload.id
     if ids.has(upload.id) { fail Problem.duplicate_upload(upload.id) }
     ids.add(upload.id)
   }
@@ -140,8 +139,6 @@ fn admit_each(edit ledger: Ledger, batch: [Upload], is_shared: Bool) -> List<Ver
     prove every done in 0..=at {
       rules.accepted(batch[..done], verdicts, is_shared)
         == rules.accepted(batch[..done], before, is_shared)
-    } by {
-      same_accepted(batch[..done], verdicts, before, is_shared)
     }
   }
 

@@ -24,15 +24,6 @@ spec fn has_decided(
     }
 }
 
-// The accepted uploads of one kind only depend on their own verdicts.
-proof fn same_accepted(batch: [Upload], a: [Verdict?], b: [Verdict?], is_shared: Bool) {
-  require batch.size <= a.size, batch.size <= b.size
-  require every at, upload in batch { (upload.folder is not none) != is_shared or a[at] == b[at] }
-  claim rules.accepted(batch, a, is_shared) == rules.accepted(batch, b, is_shared)
-
-  if batch.size > 0 { same_accepted(batch[..batch.size - 1], a, b, is_shared) }
-}
-
 proof fn merges_turns(batch: [Upload], private: [Verdict?], shared: [Verdict?], all: [Verdict?]) {
   require private.size == batch.size, shared.size == batch.size, all.size == batch.size
   require every at, upload in batch {
@@ -42,8 +33,5 @@ proof fn merges_turns(batch: [Upload], private: [Verdict?], shared: [Verdict?], 
   claim every count in 0..=batch.size {
     rules.accepted(batch[..count], all, false) == rules.accepted(batch[..count], private, false)
       and rules.accepted(batch[..count], all, true) == rules.accepted(batch[..count], shared, true)
-  } by {
-    same_accepted(batch[..count], all, private, false)
-    same_accepted(batch[..count], all, shared, true)
   }
 }

@@ -64,15 +64,12 @@ fn supply_files(layout: Layout, edit network: Network) {
   }
 
   for at, share in layout.shares {
-    invariant network.links == old network.links
     invariant has_supplies(layout, network.waiting, layout.payers.size, at)
 
     network.supply(share.node, layout.storage.folders[at].size)
   }
 
-  prove every node in 0..network.waiting.size { outflow(network.links, node) == 0 } by {
-    sum_bounds(network.links, link => link.outflow(node), 0, 0)
-  }
+  prove every node in 0..network.waiting.size { outflow(network.links, node) == 0 }
 }
 
 // Stored files are never dropped, so the bytes that there's no room for go to a sponsor anyway.

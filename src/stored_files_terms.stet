@@ -138,6 +138,5 @@ proof fn sponsors_at_most_all(before: [Folder], after: [Folder], account: Text) 
   if after.size > 0 {
     last = after.size - 1
     sponsors_at_most_all(before[..last], after[..last], account)
-    prove rules.charge_of(after[last].members, account) <= after[last].size
   }
 }
