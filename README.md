@@ -68,24 +68,45 @@ fn main() {
 
 ## What's proved, checked and tested
 
-The charges are a flow in a network (src/network.stet), whose links are the allowances and limits.
+The claims are on `settle`, in src/quota.stet. Their terms, in src/rules.stet, speak only of
+accounts, pools and folders. The proof shows that the flows in a network (src/layout.stet) are just
+the permitted ways to charge.
 
-**Proved** of that network, for calls that return:
-- Shifting never loses or repeats a byte, and never changes a limit.
-- When new bytes are accepted, they and all the earlier ones are paid for, within the limits.
-- New bytes are refused only if no way at all of routing every byte would fit, and a refusal leaves
-  every byte where it was.
+**Proved,** for every call of `settle` that doesn't panic or run forever:
+- Each folder's charges add up to its size, and nobody sponsors more than they agreed to, in one
+  folder or in all.
+- Each account's bytes are counted once, as paid by its allowance, paid by its pool, or overdraft.
+  No allowance, pool limit or pool size is exceeded.
+- The answer's storage has the same names and limits, all the bytes that were stored, and the whole
+  of each accepted upload. A refused upload adds nothing, and deciding it moves no charge.
+- Each account's overdraft is what it would be with no uploads. If the stored files can be charged
+  with nobody over quota, then nobody is.
+- An upload is refused for space only if, at its turn, no charges at all would make it fit without
+  taking someone further over quota. Private uploads have their turns first. At least as many bytes
+  are missing as the refusal says.
+- The other four refusals are given just when their reasons are true.
+- A request with a repeated name or id, or whose storage names an unknown account or pool, fails.
+  Any other fails only if its stored files are too large to count, or can't all be given a sponsor.
 
-Turning accounts and folders into the network, and reading the answers from it, isn't proved.
+**Checked on every call,** which panics rather than return a wrong bill: an account uses its
+allowance before its pool, and its pool before an overdraft. A pool that's too small pays for
+private files first, and then in the accounts' order. The same audit checks the charges and the
+files again, though the proofs don't rest on it.
 
-**Checked on every call,** which panics rather than return a wrong bill: each folder's charges add
-up to its size, nobody sponsors more than they agreed to, and the files are those that were there
-plus the accepted uploads.
+**Only tested:**
+- That `settle` ends, and doesn't panic.
+- Which accounts, pools and limits a refusal's group names (rule 6 in NOTES.md), and that no more
+  bytes are missing than it says.
+- When the stored files can't fit, that the overdraft is as small as it can be, and who carries it.
+- Who pays when there's a choice, that nothing shifts for an upload that fits as things are, and
+  that settling an answer again changes neither its charges nor its usage.
+- Which problem a failed request names, the JSON, the report and the exit codes.
 
-**Only tested,** against a model that tries every way to split small folders: the verdicts from end
-to end, the bytes missing, the groups, each account's use of its allowance and pool, and that the
-overdraft is as small as it can be. Who pays when there's a choice, the JSON and the report are
-tested by examples.
+Drawn requests with four accounts are compared with a model that tries every way to split the
+folders. Those with up to 16 accounts, and amounts up to petabytes, are compared with a plain flow.
+test/large.py runs 20,000 accounts through the built program, checks every limit, and checks by
+counting that each refusal's group lacks the bytes that it says. The order of sponsors and of
+chains, the problems and the output are tested by examples.
 
 ## Speed
 
