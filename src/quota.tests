@@ -144,6 +144,21 @@ test "charges shift along a short chain before a long one" {
     == [[0, 0], [6, 1, 3], [9, 1]]
 }
 
+test "a second short chain to the same account is used before a long one" {
+  storage = Storage {
+    accounts: [account("ann", 10), account("bob", 99), account("cy", 6), account("di", 99)],
+    folders: [
+      folder("narrow", 1, [("ann", 99, 1), ("bob", 99, 0)]),
+      folder("wide", 3, [("ann", 99, 3), ("bob", 99, 0)]),
+      folder("near", 6, [("ann", 99, 6), ("cy", 99, 0)]),
+      folder("far", 6, [("cy", 99, 6), ("di", 99, 0)]),
+    ],
+  }
+
+  expect charges(settle(storage, [upload("a", "ann", none, 4)]).storage)
+    == [[0, 1], [0, 3], [6, 0], [6, 0]]
+}
+
 test "a refusal names the whole chain, changes nothing, and lets a smaller upload through" {
   batch = [upload("a", "ann", "solo", 7), upload("b", "ann", "solo", 9)]
   refused = settle(chain(), batch)
@@ -240,6 +255,24 @@ test "new shared bytes use every sponsor's allowance before anybody's pool" {
 
   settled = settle(storage, [upload("a", "bob", "f", if is_stored { 0 } else { 9 })])
   expect charges(settled.storage) == [[1, 5, 3]]
+}
+
+test "sponsors draw on their pools in the folder's order, even if two of them share one" {
+  is_stored = each(true, false)
+  storage = Storage {
+    pools: [Pool { name: "family", size: 99 }, Pool { name: "team", size: 99 }],
+    accounts: [
+      Account { ..account("ann", 0), pool: "family" },
+      Account { ..account("bob", 0), pool: "family" },
+      Account { ..account("cy", 0), pool: "team" },
+    ],
+    folders: [
+      folder("f", if is_stored { 10 } else { 0 }, [("ann", 1, 0), ("bob", 99, 0), ("cy", 99, 0)]),
+    ],
+  }
+
+  settled = settle(storage, [upload("a", "ann", "f", if is_stored { 0 } else { 10 })])
+  expect charges(settled.storage) == [[1, 9, 0]]
 }
 
 test "nothing shifts while a pool has room, even if only a later sponsor can use it all" {
