@@ -438,6 +438,107 @@ test "no charge shifts for an upload that fits without that" {
   for seed in 0..3000 { check_calm(u64(seed), tiny) }
 }
 
+// Most accounts have little of their own and draw on a roomy pool, and most folders have many
+// members with low limits. So an upload has many routes, and they often meet.
+fn crowded_storage(edit rng: random.Rng, scale: Scale) -> Storage {
+  var storage = random_storage(edit rng, scale)
+  for edit pool in storage.pools { pool.size += draw(edit rng, scale, 30) }
+  for edit account in storage.accounts {
+    account.allowance /= 2
+    if rng.below(4) > 0 { account.pool = "{rng.below(storage.pools.size)}" }
+  }
+
+  for edit folder in storage.folders {
+    for account in storage.accounts {
+      if rng.below(2) == 0 and not folder.members.any(member => member.account == account.name) {
+        folder.members.insert(0, Member { account: account.name, limit: draw(edit rng, scale, 2) })
+      }
+    }
+  }
+
+  storage
+}
+
+// The folder's charges once its sponsors have taken `size` more bytes, in order: from their
+// allowances, and then from their pools. It's none if that doesn't make enough room.
+fn filled_in_order(settled: Settlement, folder_at: Size, size: Amount) -> List<Member>? {
+  var members = settled.storage.folders[folder_at].members, usage = copy settled.usage
+  var pools = copy settled.storage.pools, left: Int = size
+  for at, account in settled.storage.accounts {
+    if account.pool is some(name) { pools[position(name)].size -= usage[at].from_pool }
+  }
+
+  for from_pool in [false, true] {
+    for edit member in members {
+      account = settled.storage.accounts[position(member.account)]
+      edit used = usage[position(member.account)]
+      unsponsored = (account.sponsor_limit else plenty) - used.sponsored
+      var taken = min(left, min(member.limit - member.charged, unsponsored))
+      if from_pool {
+        edit pool = pools[position(account.pool else continue)]
+        taken = min(taken, min(pool.size, (account.pool_limit else plenty) - used.from_pool))
+        pool.size -= taken
+      } else {
+        taken = min(taken, account.allowance - used.from_allowance)
+      }
+
+      member.charged += taken
+      used.sponsored += taken
+      left -= taken
+    }
+  }
+
+  if left == 0 { members } else { none }
+}
+
+// Returns how many uploads the folders' own sponsors had room for.
+fn check_order(seed: u64, scale: Scale) -> Int {
+  var rng = random.new(seed), checked = 0
+  before = settle(crowded_storage(edit rng, scale), []) catch :unsponsored(_, _) { return 0 }
+  for upload in random_batch(edit rng, scale, before.storage) {
+    at = position(upload.folder else continue)
+    members = filled_in_order(before, at, upload.size) else continue
+    var expected = with_upload(before.storage, upload, upload.size)
+    expected.folders[at].members = members
+    expect settle(before.storage, [upload]).storage == expected
+    checked += 1
+  }
+
+  checked
+}
+
+test "an upload fills its sponsors' allowances in order, and then their pools in order" {
+  set_time_limit(120s)
+  scale = Scale { count: 7, unit: each(1, 5_000_000_000) }
+  var checked = 0
+  for seed in 0..300 { checked += check_order(u64(seed), scale) }
+  expect checked >= 300
+}
+
+// A single byte takes the first of the shortest routes. So should each byte of a larger upload.
+fn check_split(seed: u64) {
+  var rng = random.new(seed)
+  scale = Scale { count: 7, unit: 1 }
+  storage = if rng.below(2) == 0 {
+    crowded_storage(edit rng, scale)
+  } else {
+    random_storage(edit rng, scale)
+  }
+
+  for upload in random_batch(edit rng, scale, storage) {
+    whole = settle(storage, [upload]) catch :unsponsored(_, _) { return }
+    if whole.decisions[0].verdict is not :accepted { continue }
+
+    bytes = List.filled_by(upload.size, at => Upload { ..upload, id: "{at}", size: 1 })
+    expect settle(storage, bytes).storage == whole.storage
+  }
+}
+
+test "who pays is the same whether bytes are uploaded together or one at a time" {
+  set_time_limit(120s)
+  for seed in 0..500 { check_split(u64(seed)) }
+}
+
 // Each limit is often as large as it can be, and the files add up to nearly the largest Int.
 fn check_extremes(seed: u64) {
   var rng = random.new(seed)
