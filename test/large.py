@@ -1,13 +1,13 @@
 #!/usr/bin/env python3
 # Runs large requests of several shapes through the built program, $PROGRAM, and checks that each
-# answer keeps every limit, and that each refusal was needed. An argument sets the number of
-# accounts.
+# answer keeps every limit, that each refusal was needed, and that shifting doesn't take too long.
+# An argument sets the number of accounts.
 import json
 import os
 import random
+import resource
 import subprocess
 import sys
-import time
 from collections import Counter, defaultdict
 from functools import cache
 
@@ -114,6 +114,40 @@ def owner():
     return [], accounts, shared + [folder(COUNT + n, GB, [0]) for n in range(1, COUNT)], []
 
 
+def lapsed():
+    """Everyone pays for a part of one folder, and every other plan has lapsed."""
+    accounts = [account(n, 2 * GB * (n % 2)) for n in range(COUNT)]
+    company = folder(0, COUNT * GB, range(COUNT))
+    for member in company["members"]:
+        member["charged"] = GB
+    return [], accounts, [company], []
+
+
+def shrunk():
+    """A pool has halved. Those who are first in line for it can pass their folders to a friend."""
+    half = COUNT // 2
+    accounts = [account(n, 0, pool="p") for n in range(COUNT)]
+    accounts += [account(COUNT + n, GB) for n in range(half)]
+    folders = [folder(n, GB, [n, COUNT + n] if n < half else [n]) for n in range(2 * half)]
+    for each in folders:
+        each["members"][0]["charged"] = GB
+    return [{"name": "p", "size": half * GB}], accounts, folders, []
+
+
+def capped():
+    """Like `owner`, but it's the account's sponsor limit that makes the charges move."""
+    pools, accounts, folders, batch = owner()
+    accounts[0] = account(0, 10**15, sponsor_limit=COUNT * GB)
+    return pools, accounts, folders, batch
+
+
+def handover():
+    """One upload moves all of an account's folders to the same other sponsor."""
+    accounts = [account(n, COUNT * GB) for n in range(2)]
+    folders = [folder(n, GB, [0, 1]) for n in range(COUNT)]
+    return [], accounts, folders, [{"id": "u", "account": "a0", "size": COUNT * GB}]
+
+
 def check_charges(request, answer):
     """Checks the charges against the request, and returns how many uploads were accepted."""
     decided = zip(request["uploads"], answer["decisions"], strict=True)
@@ -195,16 +229,22 @@ def check_refusals(request, answer):
         sizes[place] -= upload["size"]
 
 
+def child_seconds():
+    used = resource.getrusage(resource.RUSAGE_CHILDREN)
+    return used.ru_utime + used.ru_stime
+
+
 def settle(request):
-    """Returns the answer, and how many seconds it took."""
+    """Returns the answer, and how many seconds of processor time it took."""
     text = json.dumps(request).encode()
-    start = time.monotonic()
+    start = child_seconds()
     output = subprocess.check_output([os.environ["PROGRAM"], "--json"], input=text)
-    seconds = time.monotonic() - start
-    return json.loads(output), seconds
+    return json.loads(output), child_seconds() - start
 
 
-for shape in friends, overfull, teams, limited, chain, hub, owner:
+SHAPES = friends, overfull, teams, limited, chain, hub, owner, lapsed, shrunk, capped, handover
+
+for shape in SHAPES:
     pools, accounts, folders, batch = shape()
     storage = {"pools": pools, "accounts": accounts, "folders": folders}
     request = {"storage": storage, "uploads": batch}
@@ -213,13 +253,19 @@ for shape in friends, overfull, teams, limited, chain, hub, owner:
     print(f"{shape.__name__}: {accepted} of {len(batch)} accepted in {seconds:.1f} s", flush=True)
     check_refusals(request, answer)
 
+    again, idle_seconds = settle({"storage": answer["storage"]})
+    assert (again["storage"], again["usage"]) == (answer["storage"], answer["usage"])
+
+    # Settling again shifts nothing, so it shows what a request of this size costs on this machine.
+    # A long batch isn't held to that, since each of its uploads may search a whole group.
+    if len(batch) <= 2:
+        assert seconds < 1 + 10 * idle_seconds, f"settling it again took only {idle_seconds:.2f} s"
+
     overdrafts = [usage["overdraft"] for usage in answer["usage"]]
     assert any(overdrafts) == (shape in (overfull, limited))
     if any(overdrafts):
         before, _ = settle({"storage": storage})
         assert overdrafts == [usage["overdraft"] for usage in before["usage"]]
-        again, _ = settle({"storage": answer["storage"]})
-        assert (again["storage"], again["usage"]) == (answer["storage"], answer["usage"])
     if shape is limited:
         kinds = {kind for group in answer["groups"] for limit in group["limits"] for kind in limit}
         assert kinds == {"member_limit", "sponsor_limit", "pool_limit"}
