@@ -122,3 +122,41 @@ test "draining leaves as few bytes waiting as possible, and where they entered" 
     }
   }
 }
+
+fn Network.sources(self) -> List<Size> {
+  nodes: List<Size> = List.filled_by(@node_count(), node => node)
+  nodes.filter(node => node != sink and @waiting[node] > 0)
+}
+
+// The fewest links that any waiting byte has to cross to reach the sink.
+fn Network.shortest_route(self) -> Int? {
+  var near = Set.of(@sources())
+  for length in 1..@node_count() {
+    var next = near
+    for link in @links {
+      if near.has(link.from) and link.flow < link.capacity { next.add(link.to) }
+      if near.has(link.to) and link.flow > 0 { next.add(link.from) }
+    }
+
+    if next.has(sink) { return length }
+    near = next
+  }
+
+  none
+}
+
+// This is what keeps the number of searches small, however many routes there are.
+test "one search uses up all of the shortest routes" (
+  links: [(Source, Node, Few); 12],
+  batches: List<[(Source, Few); 2]>,
+) {
+  var network = small_network(links), earlier_flows = Map<Size, Amount>()
+  for batch in batches {
+    for (source, amount) in batch { network.supply(source, amount) }
+    while network.shortest_route() is some(length) {
+      network.search.run(network.links, network.junctions, network.waiting, network.sources())
+      network.search.send(edit network.links, edit network.waiting, edit earlier_flows)
+      if network.shortest_route() is some(next) { expect next > length }
+    }
+  }
+}
