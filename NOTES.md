@@ -16,9 +16,6 @@
   that came to the pool last? Taken as the one listed last, since a storage doesn't record who drew
   on a pool. So an account can lose its draw to the stored files of one that's listed earlier, but
   never to an upload.
-- **Must a shift take the shortest chain?** Taken as a preference. Short chains are tried first, but
-  if two lead to the same account and the first is too narrow, a longer one may be used before the
-  second. That moves more charges than it has to, and changes no verdict.
 
 ## Rules that must always hold
 1. Every stored byte is charged exactly once, to someone who agreed to sponsor it.
@@ -34,7 +31,9 @@
 - An account uses its own allowance before its pool, and draws on at most one pool. A pool pays for
   private files and sponsored bytes alike.
 - New shared bytes go to the sponsors' own allowances first, and then to their pools. Existing
-  charges shift only when those are full, and short chains are tried before long ones.
+  charges shift only when those are full.
+- Charges shift along the shortest chain that has room, where a pool on the way counts as three
+  folders. If even that one has more than 14 folders, a chain up to about twice as long may be used.
 - An earlier charge stays unless its room is needed, or it's over a limit or an allowance. If a
   folder has shrunk, the members who are listed last are relieved first.
 - An overdraft stays with the account that was paying. Bytes that nobody was paying for go to the

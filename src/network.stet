@@ -350,9 +350,17 @@ fn Network.drain_from(edit self, edit sources: List<Size>, edit earlier_flows: M
   claim every other: List<Link> { not delivers_more(@links, @waiting, other) }
 
   @is_drained = false
+
+  // Most bytes fit as things are, and then there's no need to look at all that could be shifted.
+  var may_shift = false
   while not sources.is_empty() {
-    @search.run(@links, @junctions, @waiting, sources)
-    if not @search.has_reached_sink {
+    @search.run(@links, @junctions, sources, may_shift)
+    if @search.has_route() {
+      @search.send(edit @links, edit @waiting, edit earlier_flows)
+      sources = @search.nodes_with_bytes(@waiting)
+    } else if not may_shift {
+      may_shift = true
+    } else {
       spec inside = range_list(0, @waiting.size).map(node => @search.is_reached(node))
 
       // The search crossed every link that had room, so nothing more can leave those nodes.
@@ -363,9 +371,6 @@ fn Network.drain_from(edit self, edit sources: List<Size>, edit earlier_flows: M
 
       return
     }
-
-    @search.send(edit @links, edit @waiting, edit earlier_flows)
-    sources = @search.nodes_with_bytes(@waiting)
   }
 
   @is_drained = true

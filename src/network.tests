@@ -49,6 +49,27 @@ test "bytes can be taken back along a route, and written off" {
   expect network.flows() == [3, 0, 0, 3, 0] and network.waiting == [3, 0, 0, 0, 0]
 }
 
+// Adds a route of this many links from node 1 to the sink, and returns its last link.
+fn Network.add_route(edit self, length: Size, capacity: Amount) -> Size {
+  var from: Size = 1
+  for _ in 1..length {
+    to = @add_node()
+    _ = @add_link(from, to, capacity)
+    from = to
+  }
+
+  @add_link(from, sink, capacity)
+}
+
+test "a longer route only goes first past 32 links, and never if it's over twice as long" {
+  for (long, short, takes_long) in [(33, 32, false), (66, 33, true), (67, 33, false)] {
+    var network = network_of(2, [])
+    ends = [network.add_route(long, 5), network.add_route(short, 5)]
+    expect network.place(1, 7) is none
+    expect ends.map(id => network.flows()[id]) == if takes_long { [5, 2] } else { [2, 5] }
+  }
+}
+
 const model_nodes = 6
 
 type Node = Int where 0 <= it < model_nodes
@@ -154,7 +175,7 @@ test "one search uses up all of the shortest routes" (
   for batch in batches {
     for (source, amount) in batch { network.supply(source, amount) }
     while network.shortest_route() is some(length) {
-      network.search.run(network.links, network.junctions, network.waiting, network.sources())
+      network.search.run(network.links, network.junctions, network.sources(), may_shift: true)
       network.search.send(edit network.links, edit network.waiting, edit earlier_flows)
       if network.shortest_route() is some(next) { expect next > length }
     }

@@ -1,28 +1,37 @@
-// Finds routes to the sink. A route goes forward along a link that has room, or backward along one
-// that has flow, which takes those bytes off it and sends them another way.
+// Finds routes to the sink, by Dinic's method. A route goes forward along a link that has room, or
+// backward along one that has flow, which takes those bytes off it and sends them another way.
+//
+// The routes with the fewest links are used first, and those of one length in the links' order.
 part of network
 
-// A move along a link, in a tree of routes that starts at a source.
+// Past this many links, one search also takes routes up to twice as long as the shortest. A long
+// chain with a little room at each node would otherwise need a search for every node.
+const strict_length = 32
+
+// A node that was reached, and the fewest links that lead to it from a source.
+data Stop { node: Size, distance: Size }
+
+// A move along a link, to the sink or to a node that's one link further from the sources.
 data Step {
-  node: Size,    // Where it arrives.
-  root: Size,    // The position of its source's step.
-  parent: Size,  // The position of the step before it.
+  node: Size,  // Where it arrives.
   link: Size,
   is_forward: Bool,
-  width: Amount,  // The most that the route up to here should carry.
+  room: Amount,
 }
 
 type Search {
-  // A step for each node that was reached, and for each arrival at the sink. The sources come
-  // first, and their parents and links mean nothing.
+  // The nearest come first. The sink isn't among them.
+  stops: List<Stop> = [],
+
+  // Those from the stop at `at` are `steps[first_steps[at]..first_steps[at + 1]]`.
   steps: List<Step> = [],
-  has_reached_sink: Bool = false,
+  first_steps: List<Size> = [],
 
-  // For each source, how many of its bytes have no route yet.
-  wanted: List<Amount> = [],
+  // The most links that a route may have. It's none until a route is found.
+  longest_route: Int? = none,
 
-  // Where each node but the sink is in `steps`. It's never cleared, since a stale entry points past
-  // the end or at another node. So a search only takes time for the nodes that it reaches.
+  // Where each node is in `stops`. It's never cleared, since a stale entry points past the end or
+  // at another node. So a search only takes time for the nodes that it reaches.
   positions: List<Size> = [],
 }
 
@@ -30,107 +39,129 @@ fn Search.has_reached(self, node: Size) -> Bool {
   claim result == @is_reached(node)
 
   at = @positions[node]
-  at < @steps.size and @steps[at].node == node
+  at < @stops.size and @stops[at].node == node
 }
+
+fn Search.has_route(self) -> Bool { @longest_route is not none }
+
+fn Search.is_too_long(self, length: Int) -> Bool { @longest_route is some(most) and length > most }
 
 fn Junction.links(self, is_forward: Bool) -> [Size] {
   if is_forward { @outgoing } else { @incoming }
 }
 
-// Looks for routes until they might carry all that waits at the sources, or there are no more.
-// Those with the fewest backward steps come first, and none has any while there's one without. So
-// bytes are only moved when they have to be.
-fn Search.run(edit self, links: [Link], junctions: [Junction], waiting: [Amount], sources: [Size]) {
-  proved require lists_waiting(sources, waiting)
-  claim @follows(links), every node in sources { @has_step(node) and @is_reached(node) }
-  claim if not @has_reached_sink {
-    not @is_reached(sink)
-      and @has_followed(links, junctions, @steps.size, true)
-      and @has_followed(links, junctions, @steps.size, false)
-  }
+// Finds all of the shortest routes from the sources to the sink. If there's none, it ends with
+// every node that they can reach. They only go backward if `may_shift`.
+fn Search.run(edit self, links: [Link], junctions: [Junction], sources: [Size], may_shift: Bool) {
+  proved require not sources.has(sink)
+  claim @follows(links), every node in sources { @is_reached(node) }
+  claim not @is_reached(sink)
+  claim if may_shift and not @has_route() { @has_followed(links, junctions, @stops.size) }
 
   @positions.grow_to(junctions.size, 0)
+  @stops.clear()
   @steps.clear()
-  @wanted.clear()
-  @has_reached_sink = false
-  for root, node in sources {
-    invariant @steps.size <= @wanted.size,
-      every done in sources[..root] { @has_step(done) and @is_reached(done) }
+  @first_steps.clear()
+  @longest_route = none
+  for at, node in sources {
+    invariant not @is_reached(sink), every done in sources[..at] { @is_reached(done) }
 
-    @wanted.push(waiting[node])
-    @visit(Step { node, root, parent: root, link: 0, is_forward: true, width: waiting[node] })
+    @visit(node, 0)
   }
 
-  var forward_done: Size = 0, backward_done: Size = 0
-  while backward_done < @steps.size {
-    invariant backward_done <= forward_done <= @steps.size
-    invariant if not @has_reached_sink {
-      @is_eager()
-        and @has_followed(links, junctions, forward_done, true)
-        and @has_followed(links, junctions, backward_done, false)
+  var done: Size = 0
+  while done < @stops.size and not @is_too_long(@stops[done].distance + 1) {
+    invariant done <= @stops.size, @follows(links), not @is_reached(sink)
+    invariant every node in sources { @is_reached(node) }
+    invariant if may_shift and not @has_route() { @has_followed(links, junctions, done) }
+
+    from = @stops[done]
+    @first_steps.push(@steps.size)
+    @follow(links, junctions[from.node], from.distance + 1, is_forward: true)
+    if may_shift {
+      @follow(links, junctions[from.node], from.distance + 1, is_forward: false)
     }
 
-    if forward_done < @steps.size {
-      @follow(links, junctions, forward_done, is_forward: true)
-      forward_done += 1
-    } else if backward_done == 0 and @has_reached_sink {
-      // A node is only reached one way at a time, so there may be more room that needs no shifting.
-      return
-    } else {
-      @follow(links, junctions, backward_done, is_forward: false)
-      backward_done += 1
-    }
+    done += 1
   }
+
+  @first_steps.grow_to(@stops.size + 1, @steps.size)
 }
 
-// Goes on from the step at `parent`, along each link that has room in the given direction.
-fn Search.follow(edit self, links: [Link], junctions: [Junction], parent: Size, is_forward: Bool) {
-  proved require @follows(links)
-  claim @follows(links), @extends(old self), parent < (old @steps).size
-  claim if (old self).is_eager() and not @has_reached_sink {
-    node = @steps[parent].node
-    node < junctions.size and @has_tried(links, junctions[node].links(is_forward), is_forward)
-  }
+// Goes along each of a node's links that has room in one direction, to this distance.
+fn Search.follow(edit self, links: [Link], junction: Junction, distance: Size, is_forward: Bool) {
+  proved require @follows(links), not @is_reached(sink)
+  claim @follows(links), not @is_reached(sink), @extends(old self)
+  claim if not @has_route() { @has_tried(links, junction.links(is_forward), is_forward) }
 
-  from = @steps[parent]
-  if from.node == sink { return }
-
-  ids = junctions[from.node].links(is_forward)
+  ids = junction.links(is_forward)
   for at, id in ids {
-    invariant if (old self).is_eager() and not @has_reached_sink {
-      @has_tried(links, ids[..at], is_forward)
+    invariant @follows(links), not @is_reached(sink), @extends(old self)
+    invariant if not @has_route() { @has_tried(links, ids[..at], is_forward) }
+
+    room = links[id].room(is_forward)
+    if room == 0 { continue }
+
+    node = links[id].end(is_forward)
+    if node == sink {
+      if not @has_route() {
+        @longest_route = if distance <= strict_length { distance } else { 2 * distance }
+      }
+    } else {
+      if @is_too_long(distance + 1) { continue }
+      @visit(node, distance)
+      if @stops[@positions[node]].distance < distance { continue }
     }
 
-    if @wanted[from.root] == 0 { return }
-
-    link = links[id]
-    width = min(from.width, link.room(is_forward))
-    node = link.end(is_forward)
-    if width > 0 {
-      @visit(Step { node, root: from.root, parent, link: id, is_forward, width })
-    }
+    @steps.push(Step { node, link: id, is_forward, room })
   }
 }
 
-fn Search.visit(edit self, step: Step) {
-  if step.node == sink {
-    width = min(step.width, @wanted[step.root])
-    @wanted[step.root] -= width
-    @steps.push(Step { ..step, width })
-    @has_reached_sink = true
-  } else if not @has_reached(step.node) {
-    @positions[step.node] = @steps.size
-    @steps.push(step)
-  }
+fn Search.visit(edit self, node: Size, distance: Size) {
+  if @has_reached(node) { return }
+
+  @positions[node] = @stops.size
+  @stops.push(Stop { node, distance })
 }
 
-// For each step, how many bytes can cross it and go on to the sink.
-fn Search.loads(self) -> List<Amount> {
-  var loads = List<Amount>.filled(@steps.size, 0)
-  for at in reverse @wanted.size..@steps.size {
-    step = @steps[at]
-    loads[at] = if step.node == sink { step.width } else { min(loads[at], step.width) }
-    loads[step.parent] += loads[at]
+// Bytes that have got as far as the stop at `at`, and have no way on yet.
+data Parcel { at: Size, bytes: Amount }
+
+// For each step, how many bytes can cross it and go on to the sink. Each source's bytes try the
+// steps in order, depth first, and those that get no further come back to try the next.
+fn Search.loads(self, waiting: [Amount]) -> List<Amount> {
+  var loads = List<Amount>.filled(@steps.size, 0), path = List<Parcel>()
+
+  // Each stop's first step that isn't yet known to be full or a dead end.
+  var next_steps = copy @first_steps
+  for source_at, source in @stops {
+    if source.distance > 0 { break }
+
+    var here = Parcel { at: source_at, bytes: waiting[source.node] }
+    loop {
+      next = next_steps[here.at]
+      if here.bytes > 0 and next < @first_steps[here.at + 1] {
+        step = @steps[next]
+        bytes = min(here.bytes, step.room - loads[next])
+        if bytes == 0 {
+          next_steps[here.at] += 1
+          continue
+        }
+
+        loads[next] += bytes
+        here.bytes -= bytes
+        if step.node != sink {
+          path.push(here)
+          here = Parcel { at: @positions[step.node], bytes }
+        }
+      } else {
+        stuck = here.bytes
+        here = path.pop() else break
+        here.bytes += stuck
+        loads[next_steps[here.at]] -= stuck
+        if stuck > 0 { next_steps[here.at] += 1 }
+      }
+    }
   }
 
   loads
@@ -145,29 +176,28 @@ fn Search.send(
 ) {
   proved require @follows(links)
   claim only_moved(old links, old waiting, links, waiting)
-  claim every node in 0..waiting.size { waiting[node] <= (old waiting)[node] or @has_step(node) }
+  claim every node in 1..waiting.size { waiting[node] <= (old waiting)[node] or @is_reached(node) }
   claim keeps_first(old earlier_flows, old links, earlier_flows, links)
 
-  loads = @loads()
-  for at in @wanted.size..@steps.size {
+  loads = @loads(waiting)
+  for at, step in @steps {
     if loads[at] == 0 { continue }
 
-    step = @steps[at]
     if not earlier_flows.has(step.link) { earlier_flows[step.link] = links[step.link].flow }
     move(edit links, edit waiting, step.link, step.is_forward, loads[at])
   }
 }
 
-// The nodes that were reached and have bytes waiting, apart from the sink.
+// The nodes that were reached and have bytes waiting.
 fn Search.nodes_with_bytes(self, waiting: [Amount]) -> List<Size> {
   claim every node in result { sink < node < waiting.size and waiting[node] > 0 }
   claim every node in 1..waiting.size {
-    if @has_step(node) and waiting[node] > 0 { result.has(node) }
+    if @is_reached(node) and waiting[node] > 0 { result.has(node) }
   }
 
   var nodes = List<Size>()
-  for step in @steps {
-    if step.node != sink and waiting[step.node] > 0 { nodes.push(step.node) }
+  for stop in @stops {
+    if stop.node != sink and waiting[stop.node] > 0 { nodes.push(stop.node) }
   }
 
   nodes
@@ -176,8 +206,8 @@ fn Search.nodes_with_bytes(self, waiting: [Amount]) -> List<Size> {
 // The links that lead out of the nodes that were reached, in order.
 fn Search.boundary(self, junctions: [Junction], links: [Link]) -> List<Size> {
   var ids = List<Size>()
-  for step in @steps {
-    for id in junctions[step.node].outgoing {
+  for stop in @stops {
+    for id in junctions[stop.node].outgoing {
       if not @has_reached(links[id].to) { ids.push(id) }
     }
   }

@@ -28,34 +28,24 @@ spec fn keeps_first(
 
 spec fn Search.is_reached(self, node: Int) -> Bool {
   0 <= node < @positions.size
-    and @positions[node] < @steps.size
-    and @steps[@positions[node]].node == node
+    and @positions[node] < @stops.size
+    and @stops[@positions[node]].node == node
 }
 
-spec fn Search.has_step(self, node: Int) -> Bool {
-  any step in @steps { step.node == node }
-}
-
-// Every step after the sources' arrives where its link leads.
+// Every step arrives where its link leads, which is the sink or a node that was reached.
 spec fn Search.follows(self, links: [Link]) -> Bool {
-  every at in @wanted.size..@steps.size {
-    step = @steps[at]
-    step.link < links.size and step.node == links[step.link].end(step.is_forward)
+  every step in @steps {
+    step.link < links.size
+      and step.node == links[step.link].end(step.is_forward)
+      and (step.node == sink or @is_reached(step.node))
   }
-}
-
-// Until the sink is reached, nothing cuts the search short.
-spec fn Search.is_eager(self) -> Bool {
-  (every wanted in @wanted { wanted > 0 })
-    and every step in @steps { step.width > 0 and step.node != sink }
 }
 
 // Whether this search has all that `earlier` had, in the same places.
 spec fn Search.extends(self, earlier: Search) -> Bool {
-  earlier.steps.is_prefix_of(@steps)
+  earlier.stops.is_prefix_of(@stops)
     and @positions.size == earlier.positions.size
-    and (if earlier.has_reached_sink { @has_reached_sink })
-    and (if earlier.is_eager() { @has_reached_sink or @is_eager() })
+    and (if earlier.has_route() { @has_route() })
     and every node in 0..@positions.size {
       if earlier.is_reached(node) { @is_reached(node) }
     }
@@ -68,16 +58,12 @@ spec fn Search.has_tried(self, links: [Link], ids: [Size], is_forward: Bool) -> 
   }
 }
 
-// Whether it has gone on from its first `count` steps, in one direction.
-spec fn Search.has_followed(
-  self,
-  links: [Link],
-  junctions: [Junction],
-  count: Int,
-  is_forward: Bool,
-) -> Bool {
-  count <= @steps.size and every at in 0..count {
-    node = @steps[at].node
-    node < junctions.size and @has_tried(links, junctions[node].links(is_forward), is_forward)
+// Whether it has gone on from its first `count` stops, in both directions.
+spec fn Search.has_followed(self, links: [Link], junctions: [Junction], count: Int) -> Bool {
+  count <= @stops.size and every at in 0..count {
+    node = @stops[at].node
+    node < junctions.size
+      and @has_tried(links, junctions[node].outgoing, true)
+      and @has_tried(links, junctions[node].incoming, false)
   }
 }

@@ -107,6 +107,12 @@ def hub():
     return pools, accounts, folders, uploads_to(folders, COUNT // 10, GB)
 
 
+def patron():
+    """One account sponsors every folder, and has room for all of their uploads."""
+    folders = [folder(n, GB, [0]) for n in range(2 * COUNT)]
+    return [], [account(0, 10**15)], folders, uploads_to(folders, 2 * COUNT, GB)
+
+
 def owner():
     """An account's shared charges all have to move, for folders that only it sponsors."""
     accounts = [account(n, GB if n > 0 else COUNT * GB) for n in range(COUNT)]
@@ -242,9 +248,10 @@ def settle(request):
     return json.loads(output), child_seconds() - start
 
 
-SHAPES = friends, overfull, teams, limited, chain, hub, owner, lapsed, shrunk, capped, handover
+# In these, each of many uploads may search a whole group, so their times aren't checked.
+CROWDED = friends, overfull, teams, limited, hub
 
-for shape in SHAPES:
+for shape in *CROWDED, chain, patron, owner, lapsed, shrunk, capped, handover:
     pools, accounts, folders, batch = shape()
     storage = {"pools": pools, "accounts": accounts, "folders": folders}
     request = {"storage": storage, "uploads": batch}
@@ -257,8 +264,7 @@ for shape in SHAPES:
     assert (again["storage"], again["usage"]) == (answer["storage"], answer["usage"])
 
     # Settling again shifts nothing, so it shows what a request of this size costs on this machine.
-    # A long batch isn't held to that, since each of its uploads may search a whole group.
-    if len(batch) <= 2:
+    if shape not in CROWDED:
         assert seconds < 1 + 10 * idle_seconds, f"settling it again took only {idle_seconds:.2f} s"
 
     overdrafts = [usage["overdraft"] for usage in answer["usage"]]
