@@ -6,8 +6,8 @@ refusal says how many bytes were missing, and which full accounts are behind it.
 
 ## The command
 
-    stet build
-    tmp/main examples/holiday.json
+    stet build src/quota/main.stet -o tmp/quota
+    tmp/quota examples/holiday.json
 
 ```text
 Uploads
@@ -44,13 +44,14 @@ only `accounts` is required. All amounts are in bytes.
 
 ## The library
 
-It's one function, `settle` in src/quota.stet, which uses no files and keeps no state. Its inputs
-and answers are described in src/storage.stet and src/uploads.stet. From a file in src/:
+It's one function, `settle` in quota.stet, which uses no files and keeps no state. Its inputs and
+answers are described in storage.stet and uploads.stet. In your project, run `stet add DIR me/quota`
+with this folder as DIR, and then:
 
 ```stet
-import ./quota
-import ./storage { Account, Folder, Member, Storage }
-import ./uploads { Upload }
+import me/quota
+import me/quota/storage { Account, Folder, Member, Storage }
+import me/quota/uploads { Upload }
 
 fn main() {
   members = [Member { account: "ann", limit: 50 }, Member { account: "bob", limit: 50 }]
@@ -68,7 +69,7 @@ fn main() {
 
 ## What's proved, checked and tested
 
-The claims are on `settle`, in src/quota.stet. Their terms, in src/rules.stet, speak only of
+The claims are on `settle`, in quota.stet. Their terms, in src/rules.stet, speak only of
 accounts, pools and folders. The proof shows that the flows in a network (src/layout.stet) are just
 the permitted ways to charge.
 

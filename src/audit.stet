@@ -1,7 +1,7 @@
 // Checks the charges before they leave the library. It goes by the storage's own fields, and knows
 // nothing of the network that they were read from.
-import ./storage { Account, Amount, Folder, Storage, Usage }
-import ./uploads { Upload }
+import ../storage { Account, Amount, Folder, Storage, Usage }
+import ../uploads { Upload }
 
 // Every byte of the folder is charged once, and no member pays for more than they agreed to.
 pub fn is_sponsored(folder: Folder) -> Bool {

@@ -1,5 +1,5 @@
 import ./samples { account, folder, upload }
-import ./storage { Pool }
+import ../storage { Pool }
 
 test "a byte that's charged twice, not at all or without consent is caught" {
   expect is_sponsored(folder("f", 5, [("ann", 3, 3), ("bob", 9, 2)]))

@@ -1,6 +1,6 @@
 // Checks a storage's names, and finds where each one is listed.
 import ./rules { account_names, folder_names, has_repeats, member_names, pool_names }
-import ./storage { Account, Folder, Pool, Problem, Storage }
+import ../storage { Account, Folder, Pool, Problem, Storage }
 
 pub type Positions = Map<Text, Size>
 

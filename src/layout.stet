@@ -11,7 +11,7 @@ part layout_terms, layout_sums, layout_flows
 import ./directory { Directory }
 import ./network { Link, Network, outflow, same_limits, sink }
 import ./rules
-import ./storage { Amount, Member, Storage, Usage }
+import ../storage { Amount, Member, Storage, Usage }
 
 // No flow exceeds the size of all the files, which fits in an Int.
 pub const unlimited = Int.max_value()

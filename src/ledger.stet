@@ -4,9 +4,9 @@ part ledger_refusals
 import ./layout { Layout, Share, flow_is_permitted, has_a_part, permitted_is_flow }
 import ./network { Link, Network, outflow }
 import ./rules
-import ./storage { Account, Amount, Folder, Member, Problem, Storage, Usage }
+import ../storage { Account, Amount, Folder, Member, Problem, Storage, Usage }
 import ./stored_files
-import ./uploads { Group, Shortage, Upload, Verdict }
+import ../uploads { Group, Shortage, Upload, Verdict }
 
 pub type Ledger {
   pub readonly layout: Layout,

@@ -2,9 +2,9 @@
 // folder among its members. In larger worlds, plain_flow.tests stands in for that.
 import random
 import ./plain_flow
-import ./quota { Settlement, settle }
-import ./storage { Account, Amount, Folder, Member, Pool, Problem, Storage }
-import ./uploads { Group, Limit, Upload }
+import ../quota { Settlement, settle }
+import ../storage { Account, Amount, Folder, Member, Pool, Problem, Storage }
+import ../uploads { Group, Limit, Upload }
 
 // How many accounts a world has, and as many folders and uploads. Its amounts are a few units each.
 data Scale { count: Size, unit: Amount }

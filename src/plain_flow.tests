@@ -1,6 +1,6 @@
 // A model for storages that are too large to try every split of. It's the textbook way to find a
 // largest flow, starts from nothing every time, and shares no code with the library.
-import ./storage { Storage }
+import ../storage { Storage }
 
 // How many bytes can still go from one place to each of the next.
 type Pipes = Map<Text, Map<Text, Int>>

@@ -1,7 +1,7 @@
 // The rules in NOTES.md, as terms for claims. They know nothing of flows, and none of this is
 // built.
-import ./storage { Account, Amount, Folder, Member, Pool, Storage, Usage }
-import ./uploads { Upload, Verdict }
+import ../storage { Account, Amount, Folder, Member, Pool, Storage, Usage }
+import ../uploads { Upload, Verdict }
 
 pub spec fn has_repeats(names: [Text]) -> Bool {
   any later in 0..names.size {

@@ -1,6 +1,6 @@
 // Short ways to write a test's storage.
-import ./storage { Account, Amount, Folder, Member, Storage }
-import ./uploads { Upload }
+import ../storage { Account, Amount, Folder, Member, Storage }
+import ../uploads { Upload }
 
 pub fn account(name: Str, allowance: Amount, private: Amount = 0) -> Account {
   Account { name, allowance, private }

@@ -4,7 +4,7 @@ part stored_files_terms
 import ./layout { Layout, Share, has_a_part, left_over, permitted_is_flow, pool_node, unlimited }
 import ./network { Link, Network, delivers_all, leads_to_sink, only_moved, outflow, same_limits }
 import ./rules
-import ./storage { Amount, Folder, Problem, Storage, Usage }
+import ../storage { Amount, Folder, Problem, Storage, Usage }
 
 // Returns the network with every stored byte in it. Those that there's no room for are left waiting
 // at the accounts that are over quota.

@@ -1,5 +1,7 @@
 // What's stored, and who has agreed to pay for it. Every amount is in bytes.
-import ./network
+pub module
+
+import ./src/network
 
 pub type Amount = network.Amount
 

@@ -4,11 +4,11 @@
 import cli
 import io
 import json { Json }
+import quota
 import system
-import ./quota
+import quota/storage { Storage }
+import quota/uploads { Upload }
 import ./report
-import ./storage { Storage }
-import ./uploads { Upload }
 
 // Decides who pays for each shared folder, and which uploads there's room for.
 data Options {

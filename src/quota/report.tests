@@ -1,6 +1,6 @@
-import ./quota
-import ./samples { account, folder, upload }
-import ./storage { Pool }
+import quota
+import quota/storage { Pool }
+import ../samples { account, folder, upload }
 
 test "every kind of refusal and limit has its words" {
   storage = Storage {

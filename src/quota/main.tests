@@ -1,8 +1,8 @@
 // These tests run the real main on a simulated machine.
+import quota { Settlement }
 import server/scenarios { CommandResult, run_command, start_command }
-import ./quota { Settlement }
 
-const holiday: [u8] = embed "../examples/holiday.json"
+const holiday: [u8] = embed "../../examples/holiday.json"
 
 fn with_tool(scene: fn()) {
   scenarios.run(main, autostart: false, files: [("holiday.json", holiday.utf8_lossy())], scene)

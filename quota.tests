@@ -1,4 +1,4 @@
-import ./samples { account, charges, folder, upload }
+import ./src/samples { account, charges, folder, upload }
 import ./storage { Account, Folder, Member, Pool, Problem }
 import ./uploads { Shortage }
 

@@ -1,8 +1,8 @@
 // Writes a settlement for a person to read.
 import printf
-import ./quota { Settlement }
-import ./storage { Account, Folder, Storage, Usage }
-import ./uploads { Group, Limit, Verdict }
+import quota { Settlement }
+import quota/storage { Account, Folder, Storage, Usage }
+import quota/uploads { Group, Limit, Verdict }
 
 // `before` is the storage that was settled, which shows whose charges have changed.
 pub fn text(before: Storage, settled: Settlement) -> Text {

@@ -1,4 +1,6 @@
 // Pending uploads, and the answers that they get.
+pub module
+
 import ./storage { Amount }
 
 pub data Upload {

@@ -1,11 +1,13 @@
 // Decides whose allowance pays for each shared folder, and which uploads there's room for. This is
 // the library's entry point.
+pub module
+
 part quota_turns
 
 import json { Json }
-import ./audit
-import ./ledger { Ledger }
-import ./rules
+import ./src/audit
+import ./src/ledger { Ledger }
+import ./src/rules
 import ./storage { Problem, Storage, Usage }
 import ./uploads { Group, Upload, Verdict }
 
@@ -49,7 +51,7 @@ pub spec fn Settlement.accepted_before(self, batch: [Upload], at: Int) -> [Uploa
 
 // Charges every stored byte, and then decides the uploads: the private ones first, and each kind in
 // the batch's order. It fails with a Problem if the request as a whole has no answer.
-pub fn settle(storage: Storage, batch: [Upload]) -> Settlement {
+pub fn settle(storage: Storage, batch: [Upload]) -> Settlement fails Problem {
   // It fails only if an id is repeated, or no answer could keep the rules.
   spec has_repeated_id = rules.has_repeats(batch.map(upload => upload.id))
   claim if rules.can_be_charged(storage) and not has_repeated_id { succeeds }
