@@ -92,13 +92,14 @@ the permitted ways to charge.
 **Checked on every call,** which panics rather than return a wrong bill: an account uses its
 allowance before its pool, and its pool before an overdraft. A pool that's too small pays for
 private files first, and then in the accounts' order. The same audit checks the charges and the
-files again, though the proofs don't rest on it.
+files again, though the proofs don't rest on it. When the stored files can't fit, one more search
+checks that no shifting would lessen the overdraft, so that no upload gets room that they could use.
 
 **Only tested:**
 - That `settle` ends, and doesn't panic.
 - Which accounts, pools and limits a refusal's group names (rule 6 in NOTES.md), and that no more
   bytes are missing than it says.
-- When the stored files can't fit, that the overdraft is as small as it can be, and who carries it.
+- When the stored files can't fit, who carries the overdraft.
 - Who pays when there's a choice, that nothing shifts for an upload that fits as things are, and
   that settling an answer again changes neither its charges nor its usage.
 - Which problem a failed request names, the JSON, the report and the exit codes.

@@ -33,6 +33,7 @@ pub fn charge(layout: Layout) -> Network {
   if not network.is_drained {
     charge_the_rest(layout, edit network, is_short)
     pay_again(layout, edit network)
+    check_overdrafts(edit network)
   }
 
   network
@@ -126,6 +127,16 @@ fn pay_again(layout: Layout, edit network: Network) {
 
   pay_for_private_files(layout, edit network)
   pay_directly(layout, edit network)
+}
+
+// Panics rather than leave anybody over quota while there's room that their bytes could reach,
+// since an upload could then take that room from files that were there first.
+fn check_overdrafts(edit network: Network) {
+  claim only_shifted(old network, network), network.waiting == old network.waiting
+
+  before = network.waiting
+  network.drain()
+  if network.waiting != before { panic("shifting would lessen an overdraft") }
 }
 
 fn pay_for_private_files(layout: Layout, edit network: Network) {
