@@ -7,7 +7,9 @@
   charged to people who agreed. The part that no shifting can place is reported as those accounts'
   overdraft, so that one such account doesn't block everybody.
 - **What if a folder holds more than its members agreed to sponsor?** No answer could keep rule 1,
-  so the whole request fails, and names the folder.
+  so the whole request fails, and names the folder. So one member who lowers a limit below what
+  nobody else will take blocks every upload, even a stranger's. The alternative is to report those
+  bytes as unsponsored and decide the rest, which makes an exception to rule 1.
 - **Is a sponsor's limit for one folder or for all?** There's one of each. A member who gives no
   limit for a folder sponsors none of it.
 - **Does "spreads" mean evenly?** Taken as no. Sponsors are filled in the order that the folder
@@ -16,6 +18,10 @@
   that came to the pool last? Taken as the one listed last, since a storage doesn't record who drew
   on a pool. So an account can lose its draw to the stored files of one that's listed earlier, but
   never to an upload.
+- **How many refusals may one batch have in one large group?** The spec gives no sizes. Each refusal
+  gets its exact shortfall and its own group, which costs a search (see Speed in README.md). To be
+  much faster, later refusals would have to share an earlier one's group, which may name too many
+  accounts, and give only a lower bound for the missing bytes.
 
 ## Rules that must always hold
 1. Every stored byte is charged exactly once, to someone who agreed to sponsor it.

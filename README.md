@@ -29,7 +29,8 @@ Ann was full, so Bob took over part of the photos, and Cy took over part of Bob'
 
 With no file, it reads standard input. `--json` prints the settlement as JSON, whose `storage` can
 go in the next request. It exits with 0 even if uploads were refused, with 1 for a bad request, 2
-for a bad option or a file that can't be read, and 3 if output was lost.
+for a bad option or a file that can't be read, 3 if the settlement couldn't be written, and 141 if
+its reader went away.
 
 A request is `{"storage": {"pools": […], "accounts": […], "folders": […]}, "uploads": […]}`, where
 only `accounts` is required. All amounts are in bytes.
@@ -69,9 +70,9 @@ fn main() {
 
 ## What's proved, checked and tested
 
-The claims are on `settle`, in quota.stet. Their terms, in src/rules.stet, speak only of
-accounts, pools and folders. The proof shows that the flows in a network (src/layout.stet) are just
-the permitted ways to charge.
+The claims are on `settle`, in quota.stet, except that a refusal moves no charge, which is on
+`Ledger.admit`. Their terms, in src/rules.stet, speak only of accounts, pools and folders. The proof
+shows that the flows in a network (src/layout.stet) are just the permitted ways to charge.
 
 **Proved,** for every call of `settle` that doesn't panic or run forever:
 - Each folder's charges add up to its size, and nobody sponsors more than they agreed to, in one
@@ -107,11 +108,20 @@ checks that no shifting would lessen the overdraft, so that no upload gets room 
 Drawn requests with four accounts are compared with a model that tries every way to split the
 folders. Those with up to 16 accounts, and amounts up to petabytes, are compared with a plain flow.
 test/large.py runs 20,000 accounts through the built program, checks every limit, and checks by
-counting that each refusal's group lacks the bytes that it says. The order of sponsors and of
+counting that each refusal's group lacks the bytes that it says. Drawn uploads are checked to fill
+their sponsors in order, and to cost each person what their bytes would one at a time. The order of
 chains, the problems and the output are tested by examples.
 
 ## Speed
 
-100,000 accounts, with 200,000 folders and 100,000 uploads that fit, take about 3 s. But each
-refusal searches its whole group, which takes 4 ms if that has 5,000 accounts, and 0.3 s if it has
-100,000. An upload to a folder with 50,000 sponsors takes about 6 ms.
+100,000 accounts, with 200,000 folders and 100,000 uploads that fit, take about 4 s. A lapse or one
+large upload that shifts 100,000 charges through one folder, pool or sponsor takes under 1 s.
+
+But each upload is a search of its own, so a long batch in one large group takes time that grows
+with the product of the two:
+- A refusal searches its whole group, which takes 6 ms if that has 5,000 accounts, and 0.2 s if it
+  has 100,000. If 20,000 accounts share a full pool and each is refused once, that's 17 s.
+- An upload looks at every sponsor of its folder. If it needs a shift, it also looks at all the
+  folders and pool members within the chain's reach. 20,000 of either take 1 to 2 ms.
+- Each different group is listed in full. 5,000 refusals along one chain of 5,000 accounts make
+  100 MB of JSON.
