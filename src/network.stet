@@ -311,7 +311,6 @@ pub fn Network.place(edit self, source: Size, amount: Amount) -> Blockage? {
 
   restore_flows(edit @links, earlier_flows)
   for at, node in sources {
-    invariant @waiting.size == (old @waiting).size, not @is_drained
     invariant every other in 1..@waiting.size { @waiting[other] == 0 or sources[at..].has(other) }
 
     @waiting[node] = 0

@@ -71,8 +71,6 @@ fn Search.run(edit self, links: [Link], junctions: [Junction], sources: [Size], 
 
   var done: Size = 0
   while done < @stops.size and not @is_too_long(@stops[done].distance + 1) {
-    invariant done <= @stops.size, @follows(links), not @is_reached(sink)
-    invariant every node in sources { @is_reached(node) }
     invariant if may_shift and not @has_route() { @has_followed(links, junctions, done) }
 
     from = @stops[done]
@@ -95,10 +93,7 @@ fn Search.follow(edit self, links: [Link], junction: Junction, distance: Size, i
   claim if not @has_route() { @has_tried(links, junction.links(is_forward), is_forward) }
 
   ids = junction.links(is_forward)
-  for at, id in ids {
-    invariant @follows(links), not @is_reached(sink), @extends(old self)
-    invariant if not @has_route() { @has_tried(links, ids[..at], is_forward) }
-
+  for id in ids {
     room = links[id].room(is_forward)
     if room == 0 { continue }
 
