@@ -122,6 +122,6 @@ with the product of the two:
 - A refusal searches its whole group, which takes 6 ms if that has 5,000 accounts, and 0.2 s if it
   has 100,000. If 20,000 accounts share a full pool and each is refused once, that's 17 s.
 - An upload looks at every sponsor of its folder. If it needs a shift, it also looks at all the
-  folders and pool members within the chain's reach. 20,000 of either take 1 to 2 ms.
+  folders and pool members within the chain's reach. 20,000 of either take up to 2 ms.
 - Each different group is listed in full. 5,000 refusals along one chain of 5,000 accounts make
   100 MB of JSON.
